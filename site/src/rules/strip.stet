@@ -1,0 +1,52 @@
+// The paper: a strip of triangles, each with a piece of one face on either side.
+
+pub table Face | title: Str {
+  daisy        | "Daisy"
+  clover       | "Clover"
+  rose         | "Rose"
+  bluebell     | "Bluebell"
+  marigold     | "Marigold"
+  violet       | "Violet"
+  lotus        | "Lotus"
+}
+
+// The number that's printed on the face, counting from 1.
+pub fn Face.number(self) -> Int { Int(self) + 1 }
+
+pub type Side = front | back
+
+pub fn Side.other(self) -> Side {
+  if self == :front { :back } else { :front }
+}
+
+// One side of one triangle. Triangles are numbered along the strip, from 0.
+pub data Panel { triangle: Int, side: Side }
+
+pub fn Panel.reverse(self) -> Panel { Panel { triangle: @triangle, side: @side.other() } }
+
+// A triangle's three corners, named for what's printed in them. A crease always brings a tip onto
+// one of its own kind, so wherever corners meet, flat or folded, they're all the same tip.
+pub type Tip = petals | seeds | rings
+
+pub table third_tip(one: Tip, another: Tip) -> Tip {
+  :seeds or :rings  | :seeds or :rings  => :petals
+  :petals or :rings | :petals or :rings => :seeds
+  _                 | _                 => :rings
+}
+
+claim every one: Tip {
+  every another: Tip {
+    one == another or (third_tip(one, another) != one and third_tip(one, another) != another)
+  }
+}
+
+// The next triangle of the strip is joined on at the edge that's opposite `loose_tip`.
+pub data Triangle { front: Face, back: Face, loose_tip: Tip }
+
+// The last triangle is glued to the first, so the strip is a loop.
+pub data Strip { triangles: List<Triangle> }
+
+pub fn Strip.face_on(self, panel: Panel) -> Face {
+  triangle = @triangles[panel.triangle]
+  if panel.side == :front { triangle.front } else { triangle.back }
+}
