@@ -2,8 +2,10 @@
 //
 // Corners are numbered clockwise from 0 at the top, and pat n lies between corners n and n + 1.
 import ./design { Design, Slot }
-import ./pat { Pat, pierced, reading }
+import ./pat { Pat, are_touching, pierced, reading }
 import ./strip { Panel, Strip, Tip, third_tip }
+
+pub type Place = Int where 0 <= it < 6
 
 // A pinch raises every other corner into a ridge. Those three make a triangle, which points either
 // up or down.
@@ -12,7 +14,7 @@ pub type Pinch = up | down
 pub fn Pinch.raises(self, corner: Int) -> Bool { (corner % 2 == 0) == (self == :up) }
 
 // The pat on the other side of the ridge from this one. The pinch folds the two back to back.
-pub fn Pinch.partner(self, place: Int) -> Int {
+pub fn Pinch.partner(self, place: Place) -> Place {
   if @raises(place) { (place + 5) % 6 } else { (place + 1) % 6 }
 }
 
@@ -86,6 +88,36 @@ fn first_slot(place: Int) -> Slot {
 
 pub fn Hexagon.tip_at(self, corner: Int) -> Tip {
   if corner % 2 == 0 { @top_tip } else { third_tip(@center_tip, @top_tip) }
+}
+
+// Whether two panels lie against each other anywhere in the hexagon.
+pub spec fn touch_in(hexagon: Hexagon, one: Panel, another: Panel) -> Bool {
+  any place in 0..6 { are_touching(hexagon.pats[place], one, another) }
+}
+
+// The panel that a pinch brings against the underside of this pat.
+pub fn Hexagon.pressed_against(self, place: Place, pinch: Pinch) -> Panel {
+  @pats[pinch.partner(place)].bottom()
+}
+
+// A flex presses each panel of the underside against the one that `pressed_against` names, and
+// brings no other panels together.
+pub proof fn flex_presses_underside(before: Hexagon, pinch: Pinch) {
+  claim if before.flexed(pinch) is some(after) {
+    every place in 0..6 {
+      touch_in(after, before.pats[place].bottom(), before.pressed_against(place, pinch))
+    }
+  }
+
+  claim if before.flexed(pinch) is some(after) {
+    every one: Panel {
+      every another: Panel {
+        not touch_in(after, one, another) or touch_in(before, one, another) or any place in 0..6 {
+          one == before.pats[place].bottom() and another == before.pressed_against(place, pinch)
+        }
+      }
+    }
+  }
 }
 
 // The hexagon turned over from left to right.

@@ -25,6 +25,17 @@ pub spec fn pierced(pat: Pat) -> [Panel] {
   }
 }
 
+// Whether two panels lie against each other inside this pat, with no paper between them.
+pub spec fn are_touching(pat: Pat, one: Panel, another: Panel) -> Bool {
+  match pat {
+    :sheet(_) => false
+    :pocket(upper, lower) => are_touching(upper, one, another)
+      or are_touching(lower, one, another)
+      or (one == upper.bottom() and another == lower.top())
+      or (another == upper.bottom() and one == lower.top())
+  }
+}
+
 pub fn Pat.top(self) -> Panel {
   claim result == pierced(self)[0]
 
@@ -53,6 +64,13 @@ pub fn Pat.thickness(self) -> Int {
 // The same pat, upside down.
 pub fn Pat.turned(self) -> Pat {
   claim pierced(result) == pierced(self).reversed()
+  claim result.top() == @bottom() and result.bottom() == @top()
+  claim every one: Panel {
+    every another: Panel {
+      are_touching(result, one, another) == are_touching(self, one, another)
+    }
+  }
+
   claim reading(result, true) == reading(self, false)
   claim reading(result, false) == reading(self, true)
 
