@@ -6,7 +6,18 @@ import ./strip { Face, Panel, Side, Strip, Tip, Triangle, third_tip }
 // sheets, and the design describes the other three: each pocket is lined with one hidden face.
 pub type Design = sheet | pocket(lining: Face, upper: Design, lower: Design)
 
-pub const three_faces = Design.pocket(:rose, :sheet, :sheet)
+// A pocket that has no others inside it.
+fn innermost(lining: Face) -> Design { :pocket(lining, :sheet, :sheet) }
+
+// Some other designs have strips that cross over themselves, and so couldn't be printed.
+pub const three_faces = innermost(:rose)
+pub const four_faces = Design.pocket(:rose, :sheet, innermost(:bluebell))
+pub const five_faces = Design.pocket(:rose, innermost(:bluebell), innermost(:marigold))
+const cluster = Design.pocket(:bluebell, innermost(:marigold), innermost(:violet))
+pub const six_faces = Design.pocket(:rose, cluster, :sheet)
+pub const seven_in_a_cluster = Design.pocket(:rose, cluster, innermost(:lotus))
+const fan = Design.pocket(:marigold, :pocket(:violet, innermost(:lotus), :sheet), :sheet)
+pub const seven_in_a_fan = Design.pocket(:rose, :pocket(:bluebell, fan, :sheet), :sheet)
 
 // Where a pat, or a part of one, lies in the hexagon. The strip comes in by the edge opposite
 // `entry`, and leaves by the edge opposite `exit`.

@@ -1,0 +1,30 @@
+import ./solver { solve }
+
+// The pars were worked out by a separate search, so this checks the solver as well.
+test "each puzzle can be solved in par, and in no fewer moves" {
+  for puzzle in puzzles {
+    moves = solve(puzzle.start(), puzzle.leaves) else panic("{puzzle.title} has no solution")
+    expect moves.size == puzzle.par
+
+    var position = puzzle.start()
+    for move in moves {
+      position = position.after(move, puzzle.leaves) else panic("it won't open")
+    }
+
+    expect position.is_gathered()
+  }
+}
+
+test "no puzzle can be solved without its leaves" {
+  for puzzle in puzzles { expect solve(puzzle.start(), []) is none }
+}
+
+test "every leaf has a panel to itself, on the strip, and a ladybug to match" {
+  for puzzle in puzzles {
+    for leaf in puzzle.leaves {
+      expect puzzle.leaves.count(other => other.panel == leaf.panel) == 1
+      expect 0 <= leaf.panel.triangle < puzzle.strip().triangles.size
+      expect Int(leaf.ladybug) < puzzle.starts.size
+    }
+  }
+}
