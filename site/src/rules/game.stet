@@ -1,0 +1,61 @@
+// One attempt at a puzzle: where things stand, the moves so far, and what's been discovered.
+import ./chart { Chart }
+import ./hexagon { Hexagon }
+import ./ladybugs { Move, Position }
+import ./puzzles { Puzzle }
+import ./strip { Face, Strip }
+
+pub type Game {
+  pub readonly puzzle: Puzzle,
+  pub readonly strip: Strip,
+  pub readonly position: Position,
+  pub readonly chart: Chart,
+  earlier: List<Position>,
+}
+
+pub fn Game.new(puzzle: Puzzle) -> Game {
+  Game {
+    puzzle,
+    strip: puzzle.strip(),
+    position: puzzle.start(),
+    chart: Chart(puzzle.design),
+    earlier: [],
+  }
+}
+
+pub fn Game.move_count(self) -> Int { @earlier.size }
+
+pub fn Game.is_won(self) -> Bool { @position.is_gathered() }
+
+pub fn Game.top_face(self, hexagon: Hexagon) -> Face { @strip.face_on(hexagon.pats[0].top()) }
+
+pub fn Game.bottom_face(self, hexagon: Hexagon) -> Face { @strip.face_on(hexagon.pats[0].bottom()) }
+
+// Where a move would lead, or none if the layers don't allow it.
+pub fn Game.preview(self, move: Move) -> Position? { @position.after(move, @puzzle.leaves) }
+
+pub fn Game.play(edit self, move: Move) {
+  claim match old @preview(move) {
+    some(after) => @position == after and @earlier == old @earlier + [old @position]
+    none => identical(self, old self)
+  }
+
+  claim @strip == old @strip and @puzzle == old @puzzle
+
+  after = @preview(move) else return
+  @chart.visit(@top_face(after.hexagon), @bottom_face(after.hexagon))
+  @earlier.push(replace(edit @position, after))
+}
+
+// Undoing and restarting both leave the map as it is, since the player has still seen those faces.
+pub fn Game.undo(edit self) { @position = @earlier.pop() else return }
+
+pub fn Game.restart(edit self) {
+  @position = @puzzle.start()
+  @earlier.clear()
+}
+
+// Par earns three stars, up to twice par earns two, and any solution earns one.
+pub fn stars(moves: Int, par: Int) -> Int {
+  if moves <= par { 3 } else if moves <= 2 * par { 2 } else { 1 }
+}
