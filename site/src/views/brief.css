@@ -1,0 +1,19 @@
+.brief { display: grid; gap: 0.8rem; align-content: start }
+.brief h2 { font-size: 1.7rem; line-height: 1.15 }
+.brief h3 { margin-top: 0.4rem; color: var(--gold); font: 600 0.9rem var(--font-sans) }
+.blurb { color: var(--muted-foreground) }
+
+.roster { display: grid; gap: 0.35rem; margin: 0; padding: 0; list-style: none }
+.roster li { display: flex; gap: 0.55rem; align-items: center; margin: 0; padding: 0.35rem 0.6rem 0.35rem 0.35rem; border-radius: 0.7rem; background: #ffffff0d }
+.roster svg { flex: none; width: 3.9rem; padding: 0.15rem 0.25rem; border-radius: 0.45rem; background: #f3ecd6 }
+.roster div { display: grid; flex: 1; line-height: 1.2 }
+.roster small, .where { color: var(--muted-foreground); font-size: 0.78rem }
+.home .where { color: var(--gold); font-weight: 600 }
+
+.tally { display: flex; margin: 0.3rem 0 }
+.tally div { flex: 1; text-align: center }
+.tally dt { color: var(--muted-foreground); font-size: 0.8rem }
+.tally dd { margin: 0; font: 2rem/1.1 var(--font-heading); font-variant-numeric: lining-nums }
+
+.tools { display: flex; gap: 0.4rem }
+.tools button { flex: 1; padding-inline: 0.4rem }

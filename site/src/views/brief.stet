@@ -1,0 +1,46 @@
+// What this puzzle asks, and how the player is doing.
+import icons { Icon }
+import ../play
+import ../rules/ladybugs { Perch }
+import ./art { LadybugArt, LeafArt }
+
+pub view Brief() {
+  live puzzle = play.game.puzzle
+
+  <section class="brief">
+    <h2>{@puzzle.title}</h2>
+    <p class="blurb">{@puzzle.blurb}</p>
+    <h3>"Get every ladybug onto the top face"</h3>
+    <ul class="roster">
+      for perch in play.game.position.perches key perch.ladybug { <Whereabouts perch={perch}/> }
+    </ul>
+    <dl class="tally">
+      <div><dt>"Moves"</dt><dd id="moves">{play.game.move_count()}</dd></div>
+      <div><dt>"Par"</dt><dd id="par">{@puzzle.par}</dd></div>
+    </dl>
+    <div class="tools">
+      <button disabled={play.game.move_count() == 0} on.click={play.undo()}>
+        <Icon name={icons.undo_2}/>"Undo"
+      </button>
+      <button disabled={play.game.move_count() == 0} on.click={play.restart()}>
+        <Icon name={icons.rotate_ccw}/>"Restart"
+      </button>
+    </div>
+  </section>
+}
+
+view Whereabouts(perch: Perch) {
+  live is_on_top = play.game.position.is_on_top(perch)
+  live is_underneath = play.game.position.is_underneath(perch)
+
+  <li class.home={@is_on_top}>
+    <svg viewBox="-22 -30 102 60" aria-hidden="true">
+      <g transform="scale(1.25)"><LadybugArt ladybug={perch.ladybug}/></g>
+      <g transform="translate(52 0)"><LeafArt ladybug={perch.ladybug}/></g>
+    </svg>
+    <div><b>{perch.ladybug.title}</b><small>"likes {perch.ladybug.leaf}"</small></div>
+    <span class="where">
+      if @is_on_top { "On top" } else if @is_underneath { "Underneath" } else { "Inside" }
+    </span>
+  </li>
+}

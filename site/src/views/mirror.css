@@ -1,0 +1,10 @@
+.glass {
+  max-width: 15.5rem;
+  margin: 0.6rem auto;
+  border: 3px solid #b9a56a;
+  border-radius: 50%;
+  background: linear-gradient(135deg, #5d8790, #35575f 38%, #48707a 50%, #2a474e 62%, #223b41);
+  box-shadow: inset 0 0 1.2rem #0008, 0 0.3rem 0.8rem #0005;
+}
+
+.glass svg { display: block; width: 100% }

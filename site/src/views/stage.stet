@@ -1,0 +1,49 @@
+// The hexagon in the player's hands, with the buttons that move it.
+import icons { Icon }
+import ../play
+import ../rules/hexagon { Pinch }
+import ./paper { Paper }
+
+pub view Stage() {
+  <section class="stage" aria-label="The hexagon">
+    <div class="tabletop">
+      <svg
+        id="top"
+        viewBox="-1.2 -1.2 2.4 2.4"
+        role="img"
+        aria-label="{play.top_face.title} is on top"
+      >
+        <Paper viewpoint={:above}/>
+      </svg>
+    </div>
+    <div class="moves">
+      for pinch in Pinch.all { <PinchButton pinch={pinch}/> }
+      <button aria-label="Turn over" on.click={play.make(:turn_over)}>
+        <b><Icon name={icons.arrow_left_right}/>"Turn over"</b>
+        <small>"Shows {play.bottom_face.title}"</small>
+      </button>
+    </div>
+  </section>
+}
+
+view PinchButton(pinch: Pinch) {
+  live after = play.game.preview(:pinch(pinch))
+  live opens = @after.map(position => play.game.top_face(position.hexagon))
+
+  <button
+    class="pinch-{pinch.name}"
+    aria-label="Pinch {pinch.name}"
+    aria-describedby="opens-{pinch.name}"
+    disabled={@after is none}
+    on.click={play.make(:pinch(pinch))}
+  >
+    <b><span class="mark"></span>"Pinch"</b>
+    <small id="opens-{pinch.name}">
+      match @opens {
+        some(face) if play.game.chart.has_found(face) => "Opens {face.title}"
+        some(_) => "Opens a new face"
+        none => "No pocket here"
+      }
+    </small>
+  </button>
+}
