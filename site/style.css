@@ -15,6 +15,9 @@
     --card: #1a3529;
     --popover: #1a3529;
     --secondary: #33594a;
+    --accent: #3f6b59;
+    --muted: #27463a;
+    --border: #ffffff24;
     --muted-foreground: #b9cdbf;
   }
 

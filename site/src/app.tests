@@ -1,4 +1,4 @@
-import test_tabs { open_tab, wait }
+import test_tabs { css, open_tab, wait }
 import ./helpers { face_in, ladybugs_in, leaves_in, play_out, text_of }
 
 with test_tabs
@@ -49,4 +49,46 @@ test "Undo takes back one move, and Restart takes back all" {
   play_out(tab, "T")
   tab.click("Restart")
   expect text_of(tab, "#moves") == "0" and face_in(tab, "#top") == :daisy
+}
+
+test "each pat shows an edge for every sheet below its top one" {
+  tab = open_tab("/")
+  edges = [0, 1, 2, 3, 4, 5].map(place => tab.count(css("#top [data-under='{place}']")))
+  expect edges == [0, 1, 0, 1, 0, 1]
+  play_out(tab, "A")
+  expect tab.count(css("#top [data-under='0']")) == 1
+    and tab.count(css("#top [data-under='1']")) == 0
+}
+
+test "Sunny stays where she is until the blades have closed" {
+  tab = open_tab("/")
+  tab.click("Pinch up")
+  wait(250ms)
+  expect ladybugs_in(tab, "#underside") == ["ruby 2", "sunny 5"]
+  wait(850ms)
+  expect ladybugs_in(tab, "#underside") == ["ruby 2", "sunny 0", "skye 5"]
+}
+
+test "presses that come before the paper has settled all count" {
+  tab = open_tab("/")
+  for label in ["Pinch up", "Turn over", "Undo", "Turn over"] { tab.click(label) }
+  wait(2s)
+  expect text_of(tab, "#moves") == "2" and face_in(tab, "#top") == :daisy
+  expect face_in(tab, "#underside") == :rose
+}
+
+test "restarting in the middle of a flex lays the first position flat" {
+  tab = open_tab("/")
+  tab.click("Pinch up")
+  wait(900ms)
+  tab.click("Restart")
+  wait(100ms)
+  expect face_in(tab, "#top") == :daisy and tab.count(css("#top .layer")) == 3
+}
+
+test "with reduced motion, a move shows at once" {
+  tab = open_tab("/")
+  tab.set_reduced_motion(true)
+  tab.click("Pinch up")
+  expect face_in(tab, "#top") == :rose
 }

@@ -5,12 +5,15 @@ import ./ladybugs { Move, Position }
 import ./puzzles { Puzzle }
 import ./strip { Face, Strip }
 
+// A move, and the position that it was made from.
+pub data Turn { from: Position, move: Move }
+
 pub type Game {
   pub readonly puzzle: Puzzle,
   pub readonly strip: Strip,
   pub readonly position: Position,
   pub readonly chart: Chart,
-  earlier: List<Position>,
+  pub readonly turns: List<Turn>,
 }
 
 pub fn Game.new(puzzle: Puzzle) -> Game {
@@ -19,11 +22,11 @@ pub fn Game.new(puzzle: Puzzle) -> Game {
     strip: puzzle.strip(),
     position: puzzle.start(),
     chart: Chart(puzzle.design),
-    earlier: [],
+    turns: [],
   }
 }
 
-pub fn Game.move_count(self) -> Int { @earlier.size }
+pub fn Game.move_count(self) -> Int { @turns.size }
 
 pub fn Game.is_won(self) -> Bool { @position.is_gathered() }
 
@@ -36,7 +39,8 @@ pub fn Game.preview(self, move: Move) -> Position? { @position.after(move, @puzz
 
 pub fn Game.play(edit self, move: Move) {
   claim match old @preview(move) {
-    some(after) => @position == after and @earlier == old @earlier + [old @position]
+    some(after) =>
+      @position == after and @turns == old @turns + [Turn { from: old @position, move }]
     none => identical(self, old self)
   }
 
@@ -44,15 +48,18 @@ pub fn Game.play(edit self, move: Move) {
 
   after = @preview(move) else return
   @chart.visit(@top_face(after.hexagon), @bottom_face(after.hexagon))
-  @earlier.push(replace(edit @position, after))
+  @turns.push(Turn { from: replace(edit @position, after), move })
 }
 
 // Undoing and restarting both leave the map as it is, since the player has still seen those faces.
-pub fn Game.undo(edit self) { @position = @earlier.pop() else return }
+pub fn Game.undo(edit self) {
+  turn = @turns.pop() else return
+  @position = turn.from
+}
 
 pub fn Game.restart(edit self) {
   @position = @puzzle.start()
-  @earlier.clear()
+  @turns.clear()
 }
 
 // Par earns three stars, up to twice par earns two, and any solution earns one.
