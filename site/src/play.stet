@@ -1,22 +1,28 @@
 // The game that's being played.
 import ./motion { Motion }
 import ./rules/game { Game }
+import ./rules/grip { Grip, grip_at }
 import ./rules/ladybugs { Move }
+import ./rules/plane { Point }
 import ./rules/puzzles { puzzles }
 
 pub var game = Game(puzzles[0])
+
+// The pointer that's holding the paper. Whatever changes the game takes the paper out of its hand.
+var hand: (Int, Grip)? = none
 
 pub live top_face = @game.top_face(@game.position.hexagon)
 pub live bottom_face = @game.bottom_face(@game.position.hexagon)
 
 // The motion that this move would make from here, or none if the layers don't allow it.
-pub fn motion_for(move: Move, progress: F64) -> Motion? {
+fn motion_for(move: Move, progress: F64) -> Motion? {
   Motion { from: @game.position, to: try @game.preview(move), move, progress }
 }
 
 // Makes a move. One that has been dragged partway carries on from there.
 pub fn make(move: Move, progress: F64 = 0.0) {
   started = motion_for(move, progress) else return
+  @hand = none
   @game.play(move)
   motion.glide(started, if progress < 0.0 { -1.0 } else { 1.0 })
 }
@@ -24,11 +30,46 @@ pub fn make(move: Move, progress: F64 = 0.0) {
 pub fn undo() {
   turn = copy @game.turns.last() else return
   finished = Motion { from: turn.from, to: @game.position, move: turn.move, progress: 1.0 }
+  @hand = none
   @game.undo()
   motion.glide(finished, 0.0)
 }
 
 pub fn restart() {
+  @hand = none
   @game.restart()
   motion.hold(none)
+}
+
+pub fn take_hold(pointer: Int, point: Point) {
+  // A pointer that's pressed again was let go without the page hearing of it.
+  drop_paper(pointer)
+  if @hand is not none { return }
+  @hand = grip_at(point, @game.position.hexagon).map(grip => (pointer, grip))
+}
+
+fn grip_of(pointer: Int) -> Grip? {
+  (holder, grip) = try @hand
+  if holder == pointer { grip } else { none }
+}
+
+pub fn drag(pointer: Int, point: Point) {
+  var grip = grip_of(pointer) else return
+  grip.drag_to(point)
+  @hand = (pointer, grip)
+  if grip.has_strayed { motion.hold(motion_for(grip.move, grip.progress)) }
+}
+
+pub fn let_go(pointer: Int) {
+  grip = grip_of(pointer) else return
+  if grip.would_finish() { make(grip.move, progress: grip.progress) } else { drop_paper(pointer) }
+}
+
+// Lets the paper spring back, without making the move.
+pub fn drop_paper(pointer: Int) {
+  grip = grip_of(pointer) else return
+  @hand = none
+  if grip.has_strayed and motion_for(grip.move, grip.progress) is some(held) {
+    motion.glide(held, 0.0)
+  }
 }

@@ -16,6 +16,8 @@ pub fn Point.minus(self, other: Point) -> Point { Point { x: @x - other.x, y: @y
 
 pub fn Point.times(self, factor: F64) -> Point { Point { x: @x * factor, y: @y * factor } }
 
+pub fn Point.dot(self, other: Point) -> F64 { @x * other.x + @y * other.y }
+
 pub fn Point.distance(self, other: Point) -> F64 { (@x - other.x).hypot(@y - other.y) }
 
 // The point that's this share of the way to another.

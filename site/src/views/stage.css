@@ -1,6 +1,4 @@
 .stage { display: grid; gap: 0.75rem; justify-items: center; align-content: start }
-.tabletop { position: relative; width: min(100%, max(20rem, 100dvh - 16.5rem)); aspect-ratio: 1 }
-.tabletop svg { display: block; width: 100%; overflow: visible; filter: drop-shadow(0 0.9rem 0.9rem #0007) }
 
 .moves { display: grid; grid-template-columns: repeat(3, 1fr); gap: 0.5rem; width: min(100%, 32rem) }
 .moves button { display: grid; gap: 0.1rem; justify-items: center; height: auto; padding: 0.55rem 0.2rem }

@@ -2,20 +2,11 @@
 import icons { Icon }
 import ../play
 import ../rules/hexagon { Pinch }
-import ./paper { Paper }
+import ./tabletop { Tabletop }
 
 pub view Stage() {
   <section class="stage" aria-label="The hexagon">
-    <div class="tabletop">
-      <svg
-        id="top"
-        viewBox="-1.2 -1.2 2.4 2.4"
-        role="img"
-        aria-label="{play.top_face.title} is on top"
-      >
-        <Paper viewpoint={:above}/>
-      </svg>
-    </div>
+    <Tabletop/>
     <div class="moves">
       for pinch in Pinch.all { <PinchButton pinch={pinch}/> }
       <button aria-label="Turn over" on.click={play.make(:turn_over)}>

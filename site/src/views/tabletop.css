@@ -1,0 +1,39 @@
+.tabletop {
+  position: relative;
+  width: min(100%, max(20rem, 100dvh - 16.5rem));
+  aspect-ratio: 1;
+  touch-action: pan-y pinch-zoom;
+  user-select: none;
+  -webkit-tap-highlight-color: transparent;
+}
+
+.tabletop svg { display: block; width: 100%; overflow: visible; filter: drop-shadow(0 0.9rem 0.9rem #0007) }
+.tabletop svg :global(g) { cursor: ew-resize }
+
+.handle {
+  position: absolute;
+  display: grid;
+  place-items: center;
+  aspect-ratio: 1;
+  border-radius: 50%;
+  translate: -50% -50%;
+  cursor: grab;
+  touch-action: none;
+  transition: opacity 0.3s;
+}
+
+.moving .handle { opacity: 0; transition: none }
+
+.knob {
+  display: grid;
+  place-items: center;
+  width: 2.3rem;
+  aspect-ratio: 1;
+  border: 2px solid var(--pinch);
+  border-radius: 50%;
+  background: #16301f;
+  box-shadow: 0 0 0.9rem color-mix(in srgb, var(--pinch) 55%, transparent);
+  transition: scale 0.15s;
+}
+
+.handle:hover .knob { scale: 1.2 }

@@ -1,0 +1,49 @@
+// The big hexagon, which can be pinched and turned with a mouse or a finger.
+import ../motion
+import ../play
+import ../rules/grip { handle_radius, handles }
+import ../rules/plane { Point }
+import ../rules/pose { corner_point }
+import ./paper { Paper }
+
+// The width of the drawing, in radii.
+const span = 2.4
+
+fn point_under(event: PointerEvent) -> Point {
+  Point { x: event.x / event.width - 0.5, y: event.y / event.height - 0.5 }.times(span)
+}
+
+fn percent(radii: F64) -> F64 { 100.0 * radii / span }
+
+pub view Tabletop() {
+  <div
+    class="tabletop"
+    class.moving={motion.current is not none}
+    on.pointerdown={if event.button == 0 { play.take_hold(event.id, point_under(event)) }}
+    on.pointermove={play.drag(event.id, point_under(event))}
+    on.pointerup={play.let_go(event.id)}
+    on.pointercancel={play.drop_paper(event.id)}
+  >
+    <svg
+      id="top"
+      viewBox="{-span / 2.0} {-span / 2.0} {span} {span}"
+      role="img"
+      aria-label="{play.top_face.title} is on top"
+    >
+      <Paper viewpoint={:above}/>
+    </svg>
+    // The handles are HTML so that they can stop a touch from scrolling, while the rest doesn't.
+    for handle in handles(play.game.position.hexagon) {
+      corner = corner_point(handle.corner)
+      <div
+        class="handle pinch-{handle.pinch.name}"
+        data-corner={handle.corner}
+        style.left="{50.0 + percent(corner.x)}%"
+        style.top="{50.0 + percent(corner.y)}%"
+        style.width="{percent(2.0 * handle_radius)}%"
+      >
+        <span class="knob"><span class="mark"></span></span>
+      </div>
+    }
+  </div>
+}

@@ -1,0 +1,90 @@
+import test_tabs { BrowserTab, css, open_blank_tab, open_tab, wait }
+import ../helpers { face_in, play_out, text_of }
+
+with test_tabs
+
+const table = ".tabletop"
+
+// Moves the mouse to a point that's measured from the hexagon's center, in radii.
+fn point(tab: BrowserTab, x: F64, y: F64) {
+  size = tab.bounding_box(css(table)).width
+  tab.point_at(css(table), size * (0.5 + x / 2.4), size * (0.5 + y / 2.4))
+}
+
+fn drag_along(tab: BrowserTab, path: [(F64, F64)]) {
+  point(tab, path[0].0, path[0].1)
+  tab.pointer_down()
+  for (x, y) in path[1..] { point(tab, x, y) }
+}
+
+fn release(tab: BrowserTab) {
+  tab.pointer_up()
+  wait(2s)
+}
+
+fn corners_with_handles(tab: BrowserTab) -> List<Int> {
+  [0, 1, 2, 3, 4, 5].filter(corner => tab.count(css("[data-corner='{corner}']")) == 1)
+}
+
+test "only the corners that would open have handles" {
+  tab = open_tab("/")
+  expect corners_with_handles(tab) == [0, 2, 4]
+  play_out(tab, "A")
+  expect corners_with_handles(tab) == [1, 3, 5]
+}
+
+test "pushing a handle to the center flexes the paper, and so does tapping one" {
+  tab = open_tab("/")
+  drag_along(tab, [(0.0, -1.0), (0.0, -0.3)])
+  release(tab)
+  expect face_in(tab, "#top") == :rose
+  drag_along(tab, [(0.0, 1.0)])
+  release(tab)
+  expect face_in(tab, "#top") == :clover and text_of(tab, "#moves") == "2"
+}
+
+test "a peek inside that's taken back isn't a move" {
+  tab = open_tab("/")
+  drag_along(tab, [(0.0, -1.0), (0.0, 0.65)])
+  expect face_in(tab, "#top") == :rose
+  point(tab, 0.0, -1.0)
+  release(tab)
+  expect face_in(tab, "#top") == :daisy and text_of(tab, "#moves") == "0"
+}
+
+test "a swipe either way turns the paper over, but a tap on a corner that won't open does nothing" {
+  tab = open_tab("/")
+  drag_along(tab, [(0.0, 0.95)])
+  release(tab)
+  expect text_of(tab, "#moves") == "0"
+  drag_along(tab, [(-0.4, 0.0), (0.4, 0.0)])
+  release(tab)
+  expect face_in(tab, "#top") == :clover
+  drag_along(tab, [(0.4, 0.0), (-0.4, 0.0)])
+  release(tab)
+  expect face_in(tab, "#top") == :daisy and text_of(tab, "#moves") == "2"
+}
+
+test "a move by keyboard in the middle of a drag ends the drag" {
+  tab = open_tab("/")
+  drag_along(tab, [(-0.4, 0.0), (0.4, 0.0)])
+  tab.press_in("Pinch up", "enter")
+  point(tab, 0.6, 0.0)
+  release(tab)
+  expect face_in(tab, "#top") == :rose and text_of(tab, "#moves") == "1"
+}
+
+test "a second finger is ignored, and a canceled touch springs back" {
+  tab = open_blank_tab()
+  tab.add_touch_screen()
+  tab.visit("/")
+  size = tab.bounding_box(css(table)).width
+  tab.finger_down(css(table), size * 0.5, size * 0.085)
+  tab.finger_move(css(table), size * 0.5, size * 0.4)
+  tab.finger_down(css(table), size * 0.86, size * 0.71, finger: 2)
+  tab.finger_up(finger: 2)
+  expect tab.count(css(".tabletop.moving")) == 1
+  tab.cancel_touch()
+  wait(2s)
+  expect tab.count(css(".tabletop.moving")) == 0 and text_of(tab, "#moves") == "0"
+}
