@@ -92,3 +92,15 @@ test "with reduced motion, a move shows at once" {
   tab.click("Pinch up")
   expect face_in(tab, "#top") == :rose
 }
+
+test "the status line tells what each move did, and announces a face only once" {
+  tab = open_tab("/")
+  play_out(tab, "A")
+  expect text_of(tab, "#status")
+    == "You found Rose! Sunny stepped across. They’re all underneath, so turn it over."
+  tab.click("Undo")
+  expect text_of(tab, "#status") == "Back one move. Daisy is on top."
+  play_out(tab, "TV")
+  expect text_of(tab, "#status")
+    == "Rose is on top. Skye stepped across. They’re all underneath, so turn it over."
+}

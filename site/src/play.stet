@@ -3,10 +3,14 @@ import ./motion { Motion }
 import ./rules/game { Game }
 import ./rules/grip { Grip, grip_at }
 import ./rules/ladybugs { Move }
+import ./rules/news { report }
 import ./rules/plane { Point }
 import ./rules/puzzles { puzzles }
 
+const invitation = "Tap a glowing corner to pinch, or push it toward the center."
+
 pub var game = Game(puzzles[0])
+pub var status: Text = invitation
 
 // The pointer that's holding the paper. Whatever changes the game takes the paper out of its hand.
 var hand: (Int, Grip)? = none
@@ -23,7 +27,9 @@ fn motion_for(move: Move, progress: F64) -> Motion? {
 pub fn make(move: Move, progress: F64 = 0.0) {
   started = motion_for(move, progress) else return
   @hand = none
+  before = copy @game
   @game.play(move)
+  @status = report(before, @game)
   motion.glide(started, if progress < 0.0 { -1.0 } else { 1.0 })
 }
 
@@ -32,12 +38,14 @@ pub fn undo() {
   finished = Motion { from: turn.from, to: @game.position, move: turn.move, progress: 1.0 }
   @hand = none
   @game.undo()
+  @status = "Back one move. {@top_face.title} is on top."
   motion.glide(finished, 0.0)
 }
 
 pub fn restart() {
   @hand = none
   @game.restart()
+  @status = invitation
   motion.hold(none)
 }
 

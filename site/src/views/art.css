@@ -18,3 +18,5 @@
 .shell { fill: var(--shell); stroke: #1d1719; stroke-width: 1.1 }
 .spots { stroke: #1d1719; stroke-width: var(--spot); stroke-linecap: round }
 .gleam { fill: none; stroke: #fffa; stroke-width: 1.3; stroke-linecap: round }
+
+.pinch-mark { fill: var(--pinch); stroke: #14261c; stroke-width: 0.5; stroke-linejoin: round; paint-order: stroke }

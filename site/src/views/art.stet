@@ -2,8 +2,9 @@
 // this.
 //
 // A panel is drawn about its middle, with sides of 100 and its petals at the top.
+import ../rules/hexagon { Pinch }
 import ../rules/ladybugs { Ladybug, Leaf, Perch }
-import ../rules/plane { Outline }
+import ../rules/plane { Outline, Point }
 import ../rules/strip { Face, Panel }
 
 // The distance from a panel's middle to each of its tips.
@@ -126,4 +127,13 @@ pub view LadybugArt(ladybug: Ladybug) {
     }
     <path class="gleam" d="M-8.3 -1Q-7.3 -5 -3.5 -6.5"/>
   </g>
+}
+
+// The triangle that stands for a pinch.
+pub view PinchMark(pinch: Pinch, at: Point, size: F64) {
+  <polygon
+    class="pinch-mark pinch-{pinch.name}"
+    points={if pinch == :up { "0,-1 1,0.7 -1,0.7" } else { "0,1 1,-0.7 -1,-0.7" }}
+    transform="translate({at.x} {at.y}) scale({size})"
+  />
 }

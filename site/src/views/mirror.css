@@ -1,6 +1,6 @@
 .glass {
-  max-width: 15.5rem;
-  margin: 0.6rem auto;
+  max-width: 14.5rem;
+  margin: 0.4rem auto;
   border: 3px solid #b9a56a;
   border-radius: 50%;
   background: linear-gradient(135deg, #5d8790, #35575f 38%, #48707a 50%, #2a474e 62%, #223b41);
@@ -8,3 +8,7 @@
 }
 
 .glass svg { display: block; width: 100% }
+#forecast { min-height: 3em }
+
+.arrow { fill: none; stroke: var(--pinch); stroke-width: 0.04; stroke-linecap: round; stroke-linejoin: round }
+.arrow .edge { stroke: #14261c; stroke-width: 0.09 }

@@ -1,6 +1,7 @@
 // The hexagon itself, as it's seen from above or in the mirror.
 import ../motion
 import ../play
+import ../rules/news { arrivals }
 import ../rules/pose { Viewpoint, at_rest, corner_point, has_refolded, in_motion }
 import ./art { PanelArt, leaf_on, placement, sitting_on, triangle_points }
 
@@ -8,6 +9,12 @@ live position = match motion.current {
   some(moving) if has_refolded(moving.move, moving.progress) => moving.to
   some(moving) => moving.from
   none => play.game.position
+}
+
+// A ladybug that has just stepped across is ringed while the paper opens.
+live newcomers = match motion.current {
+  some(moving) => arrivals(moving.from, @position)
+  none => []
 }
 
 pub view Paper(viewpoint: Viewpoint) {
@@ -28,6 +35,9 @@ pub view Paper(viewpoint: Viewpoint) {
         leaf={leaf_on(facet.panel, play.game.puzzle.leaves)}
         ladybugs={sitting_on(facet.panel.triangle, @position.perches)}
       />
+      if @newcomers.any(perch => perch.triangle == facet.panel.triangle) {
+        <circle class="halo" r="24"/>
+      }
       <polygon
         points={triangle_points}
         fill={if facet.shade > 0.0 { "#14261c" } else { "white" }}

@@ -4,3 +4,5 @@
 .moves button { display: grid; gap: 0.1rem; justify-items: center; height: auto; padding: 0.55rem 0.2rem }
 .moves b { display: flex; gap: 0.45rem; align-items: center; font-size: 1.05rem }
 .moves small { color: var(--muted-foreground); font-weight: normal }
+
+#status { min-height: 1.5em; font: italic 1.15rem/1.3 var(--font-heading); text-align: center }

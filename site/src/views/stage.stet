@@ -7,6 +7,7 @@ import ./tabletop { Tabletop }
 pub view Stage() {
   <section class="stage" aria-label="The hexagon">
     <Tabletop/>
+    <p id="status" role="status">{play.status}</p>
     <div class="moves">
       for pinch in Pinch.all { <PinchButton pinch={pinch}/> }
       <button aria-label="Turn over" on.click={play.make(:turn_over)}>

@@ -1,0 +1,48 @@
+// What's about to happen and what just has, for the mirror and the status line.
+import ./game { Game }
+import ./hexagon { Pinch, Place }
+import ./ladybugs { Ladybug, Perch, Position, crossing }
+
+// A step that a pinch would let a ladybug take, between two pats of the underside.
+pub data Ride { key ladybug: Ladybug, from: Place, to: Place }
+
+pub fn rides(game: Game, pinch: Pinch) -> List<Ride> {
+  hexagon = game.position.hexagon
+  if hexagon.flexed(pinch) is none { return [] }
+  game.position.perches.filter_map(perch => {
+    from = try crossing(hexagon, pinch, perch, game.puzzle.leaves)
+    Ride { ladybug: perch.ladybug, from, to: pinch.partner(from) }
+  })
+}
+
+// The new perches of the ladybugs that moved between two positions.
+pub fn arrivals(before: Position, after: Position) -> List<Perch> {
+  after.perches.filter(perch => not before.perches.has(perch))
+}
+
+pub fn names(ladybugs: [Ladybug]) -> Text {
+  titles = ladybugs.map(ladybug => ladybug.title)
+  if titles.size < 2 { return titles.join("") }
+  "{titles[..titles.size - 1].join(", ")} and {titles[titles.size - 1]}"
+}
+
+expect names([:ruby]) == "Ruby" and names([:ruby, :skye, :plum]) == "Ruby, Skye and Plum"
+
+// Says what a move did.
+pub fn report(before: Game, after: Game) -> Text {
+  top = after.top_face(after.position.hexagon)
+  var text = if before.chart.has_found(top) {
+    "{top.title} is on top."
+  } else {
+    "You found {top.title}!"
+  }
+
+  travelers = arrivals(before.position, after.position).map(perch => perch.ladybug)
+  if not travelers.is_empty() { text += " {names(travelers)} stepped across." }
+  if not after.is_won()
+      and after.position.perches.all(perch => after.position.is_underneath(perch)) {
+    text += " They’re all underneath, so turn it over."
+  }
+
+  text
+}
