@@ -6,11 +6,11 @@
 
 .table {
   display: grid;
-  grid-template: "brief stage guides" / 18rem minmax(0, 1fr) 19rem;
+  grid-template: "brief stage guides" / 18rem minmax(0, 1fr) minmax(19rem, 29%);
   gap: 1.5rem;
 }
 
 .table > :global(.stage) { grid-area: stage }
 .table > :global(.brief) { grid-area: brief }
-.guides { display: grid; grid-area: guides; gap: 1rem; align-content: start; text-align: center }
+.guides { display: grid; grid-area: guides; gap: 1rem; align-content: start }
 .guides :global(h2) { font-size: 1.1rem }

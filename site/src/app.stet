@@ -1,4 +1,5 @@
 import ./views/brief { Brief }
+import ./views/face_map { FaceMap }
 import ./views/mirror { Mirror }
 import ./views/stage { Stage }
 
@@ -11,7 +12,7 @@ view Page() {
       <div class="table">
         <Stage/>
         <Brief/>
-        <div class="guides"><Mirror/></div>
+        <div class="guides"><Mirror/><FaceMap/></div>
       </div>
     </main>
   </div>

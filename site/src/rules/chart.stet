@@ -24,6 +24,11 @@ pub fn Chart.has_found(self, face: Face) -> Bool {
   @walked.any(((one, another)) => one == face or another == face)
 }
 
+// Whether the player has found this face, or has been just one flex from it.
+pub fn Chart.has_glimpsed(self, face: Face) -> Bool {
+  @links().any(link => link.one == face or link.another == face)
+}
+
 // Every face, found or not, in the order that they go round the polygon.
 pub fn Chart.faces(self) -> List<Face> { [Face.daisy] + linings(@design) + [Face.clover] }
 

@@ -1,6 +1,6 @@
 // One attempt at a puzzle: where things stand, the moves so far, and what's been discovered.
 import ./chart { Chart }
-import ./hexagon { Hexagon }
+import ./hexagon { Hexagon, Pinch }
 import ./ladybugs { Move, Position }
 import ./puzzles { Puzzle }
 import ./strip { Face, Strip }
@@ -36,6 +36,9 @@ pub fn Game.bottom_face(self, hexagon: Hexagon) -> Face { @strip.face_on(hexagon
 
 // Where a move would lead, or none if the layers don't allow it.
 pub fn Game.preview(self, move: Move) -> Position? { @position.after(move, @puzzle.leaves) }
+
+// The face that a pinch would bring to the top, or none if the layers don't allow it.
+pub fn Game.opens(self, pinch: Pinch) -> Face? { @top_face(try @position.hexagon.flexed(pinch)) }
 
 pub fn Game.play(edit self, move: Move) {
   claim match old @preview(move) {

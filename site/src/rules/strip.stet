@@ -50,3 +50,14 @@ pub fn Strip.face_on(self, panel: Panel) -> Face {
   triangle = @triangles[panel.triangle]
   if panel.side == :front { triangle.front } else { triangle.back }
 }
+
+// The six panels that make up a face, in the order that they go round it.
+pub fn Strip.panels_of(self, face: Face) -> List<Panel> {
+  var panels = List<Panel>()
+  for triangle, faces in @triangles {
+    if faces.front == face { panels.push(Panel { triangle, side: :front }) }
+    if faces.back == face { panels.push(Panel { triangle, side: :back }) }
+  }
+
+  panels
+}

@@ -4,7 +4,7 @@
 .heart { fill: #f6c343 }
 .seeds { stroke: var(--ink); stroke-width: 4.6; stroke-linecap: round; opacity: 0.75 }
 .rings { fill: none; stroke: var(--petal); stroke-width: 3.2 }
-.hole { fill: var(--hole, #2c4436); stroke: #fff9; stroke-width: 0.8 }
+.hole { fill: #2c4436; stroke: #fff9; stroke-width: 0.8 }
 
 .leaf { scale: 0.92 }
 .blade { fill: var(--leaf); stroke: var(--vein); stroke-width: 1; stroke-linejoin: round }

@@ -19,14 +19,13 @@ pub view Stage() {
 }
 
 view PinchButton(pinch: Pinch) {
-  live after = play.game.preview(:pinch(pinch))
-  live opens = @after.map(position => play.game.top_face(position.hexagon))
+  live opens = play.game.opens(pinch)
 
   <button
     class="pinch-{pinch.name}"
     aria-label="Pinch {pinch.name}"
     aria-describedby="opens-{pinch.name}"
-    disabled={@after is none}
+    disabled={@opens is none}
     on.click={play.make(:pinch(pinch))}
   >
     <b><span class="mark"></span>"Pinch"</b>
