@@ -6,17 +6,24 @@ import ./rules/ladybugs { Move }
 import ./rules/news { report }
 import ./rules/plane { Point }
 import ./rules/puzzles { puzzles }
+import ./scores
 
 const invitation = "Tap a glowing corner to pinch, or push it toward the center."
 
-pub var game = Game(puzzles[0])
+// Every puzzle has its own game, so looking at another one loses nothing.
+var games = puzzles.map(puzzle => Game(puzzle))
+pub var puzzle_index = scores.first_unsolved() else 0
 pub var status: Text = invitation
 
 // The pointer that's holding the paper. Whatever changes the game takes the paper out of its hand.
 var hand: (Int, Grip)? = none
 
+pub live game = @games[@puzzle_index]
 pub live top_face = @game.top_face(@game.position.hexagon)
 pub live bottom_face = @game.bottom_face(@game.position.hexagon)
+
+// A win is celebrated once the paper has come to rest.
+pub live is_celebrating = @game.is_won() and motion.current is none
 
 // The motion that this move would make from here, or none if the layers don't allow it.
 fn motion_for(move: Move, progress: F64) -> Motion? {
@@ -28,8 +35,9 @@ pub fn make(move: Move, progress: F64 = 0.0) {
   started = motion_for(move, progress) else return
   @hand = none
   before = copy @game
-  @game.play(move)
+  @games[@puzzle_index].play(move)
   @status = report(before, @game)
+  if @game.is_won() { scores.record(@game.puzzle.title, @game.move_count()) }
   motion.glide(started, if progress < 0.0 { -1.0 } else { 1.0 })
 }
 
@@ -37,15 +45,20 @@ pub fn undo() {
   turn = copy @game.turns.last() else return
   finished = Motion { from: turn.from, to: @game.position, move: turn.move, progress: 1.0 }
   @hand = none
-  @game.undo()
+  @games[@puzzle_index].undo()
   @status = "Back one move. {@top_face.title} is on top."
   motion.glide(finished, 0.0)
 }
 
 pub fn restart() {
+  @games[@puzzle_index].restart()
+  open_puzzle(@puzzle_index)
+}
+
+pub fn open_puzzle(index: Int) {
   @hand = none
-  @game.restart()
-  @status = invitation
+  @puzzle_index = index
+  @status = if @game.move_count() == 0 { invitation } else { "{@top_face.title} is on top." }
   motion.hold(none)
 }
 

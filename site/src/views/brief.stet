@@ -2,13 +2,17 @@
 import icons { Icon }
 import ../play
 import ../rules/ladybugs { Perch }
+import ../scores
 import ./art { LadybugArt, LeafArt }
 
 pub view Brief() {
   live puzzle = play.game.puzzle
 
   <section class="brief">
-    <h2>{@puzzle.title}</h2>
+    <hgroup>
+      <p class="note">"Puzzle {play.puzzle_index + 1} · {play.game.chart.faces().size} faces"</p>
+      <h2 id="title">{@puzzle.title}</h2>
+    </hgroup>
     <p class="blurb">{@puzzle.blurb}</p>
     <h3>"Get every ladybug onto the top face"</h3>
     <ul class="roster">
@@ -17,6 +21,9 @@ pub view Brief() {
     <dl class="tally">
       <div><dt>"Moves"</dt><dd id="moves">{play.game.move_count()}</dd></div>
       <div><dt>"Par"</dt><dd id="par">{@puzzle.par}</dd></div>
+      <div>
+        <dt>"Best"</dt><dd id="best">{scores.best(@puzzle).map(moves => "{moves}") else "–"}</dd>
+      </div>
     </dl>
     <div class="tools">
       <button disabled={play.game.move_count() == 0} on.click={play.undo()}>

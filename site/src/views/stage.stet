@@ -1,5 +1,6 @@
 // The hexagon in the player's hands, with the buttons that move it.
 import icons { Icon }
+import ./victory { Victory }
 import ../play
 import ../rules/hexagon { Pinch }
 import ./tabletop { Tabletop }
@@ -8,14 +9,18 @@ pub view Stage() {
   <section class="stage" aria-label="The hexagon">
     <Tabletop/>
     <p id="status" role="status">{play.status}</p>
-    <div class="moves">
-      for pinch in Pinch.all { <PinchButton pinch={pinch}/> }
-      <button aria-label="Turn over" on.click={play.make(:turn_over)}>
-        <b><Icon name={icons.arrow_left_right}/>"Turn over"</b>
-        <small>"Shows {play.bottom_face.title}"</small>
-      </button>
-    </div>
+    if play.is_celebrating { <Victory/> } else { <Moves/> }
   </section>
+}
+
+view Moves() {
+  <div class="moves">
+    for pinch in Pinch.all { <PinchButton pinch={pinch}/> }
+    <button aria-label="Turn over" on.click={play.make(:turn_over)}>
+      <b><Icon name={icons.arrow_left_right}/>"Turn over"</b>
+      <small>"Shows {play.bottom_face.title}"</small>
+    </button>
+  </div>
 }
 
 view PinchButton(pinch: Pinch) {

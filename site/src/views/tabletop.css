@@ -2,6 +2,7 @@
   position: relative;
   width: min(100%, max(20rem, 100dvh - 16.5rem));
   aspect-ratio: 1;
+  isolation: isolate;
   touch-action: pan-y pinch-zoom;
   user-select: none;
   -webkit-tap-highlight-color: transparent;
@@ -37,3 +38,15 @@
 }
 
 .handle:hover .knob { scale: 1.2 }
+
+.won svg { filter: drop-shadow(0 0 1.6rem #ffe08a88) }
+.won .handle { opacity: 0.35 }
+
+@media (prefers-reduced-motion: no-preference) {
+  .won :global(.ladybug) { animation: dance 0.55s ease-in-out 6 }
+}
+
+@keyframes dance {
+  25% { rotate: -22deg; scale: 1.12 }
+  75% { rotate: 22deg; scale: 1.12 }
+}

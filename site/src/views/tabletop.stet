@@ -5,6 +5,7 @@ import ../rules/grip { handle_radius, handles }
 import ../rules/plane { Point }
 import ../rules/pose { corner_point }
 import ./paper { Paper }
+import ./victory { PetalBurst }
 
 // The width of the drawing, in radii.
 const span = 2.4
@@ -18,12 +19,14 @@ fn percent(radii: F64) -> F64 { 100.0 * radii / span }
 pub view Tabletop() {
   <div
     class="tabletop"
+    class.won={play.is_celebrating}
     class.moving={motion.current is not none}
     on.pointerdown={if event.button == 0 { play.take_hold(event.id, point_under(event)) }}
     on.pointermove={play.drag(event.id, point_under(event))}
     on.pointerup={play.let_go(event.id)}
     on.pointercancel={play.drop_paper(event.id)}
   >
+    if play.is_celebrating { <PetalBurst/> }
     <svg
       id="top"
       viewBox="{-span / 2.0} {-span / 2.0} {span} {span}"

@@ -1,0 +1,69 @@
+import test_tabs { BrowserTab, css, open_blank_tab, open_tab }
+import ./helpers { face_in, play_out, text_of }
+
+with test_tabs
+
+fn stars_at(tab: BrowserTab, selector: Str) -> Int { tab.count(css("{selector} .earned")) }
+
+test "solving in par earns three stars, and leads on to the next puzzle" {
+  tab = open_tab("/")
+  play_out(tab, "A")
+  expect tab.count(css(".victory")) == 0 and text_of(tab, "#best") == "–"
+  play_out(tab, "V")
+  expect text_of(tab, "#verdict > *") == "Gathered in 2 moves! | It can’t be done in fewer."
+  expect stars_at(tab, "#award") == 3 and stars_at(tab, "#stars-1") == 3
+  expect stars_at(tab, "#stars-2") == 0 and tab.is_focused("Next puzzle")
+  tab.click("Next puzzle")
+  expect text_of(tab, "#title") == "The Other Way Round" and text_of(tab, "#moves") == "0"
+}
+
+test "the best score is kept through a worse try and a reload" {
+  tab = open_tab("/")
+  play_out(tab, "TTAV")
+  expect text_of(tab, "#verdict > *") == "Gathered in 4 moves! | It can be done in 2."
+  expect stars_at(tab, "#award") == 2
+  tab.click("Play again")
+  play_out(tab, "TTTTAV")
+  expect stars_at(tab, "#award") == 1 and stars_at(tab, "#stars-1") == 2
+  tab.reload()
+  expect text_of(tab, "#title") == "The Other Way Round"
+  tab.click("Puzzle 1")
+  expect text_of(tab, "#best") == "4"
+}
+
+test "looking at another puzzle, even in the middle of a flex, loses nothing" {
+  tab = open_tab("/")
+  tab.click("Puzzle 12")
+  tab.click("Pinch up")
+  tab.click("Puzzle 1")
+  expect face_in(tab, "#top") == :daisy and text_of(tab, "#found") == "2 of 3 faces found"
+  tab.click("Puzzle 12")
+  expect face_in(tab, "#top") == :rose and text_of(tab, "#moves") == "1"
+}
+
+test "two tabs keep each other's scores" {
+  (one, another) = (open_tab("/"), open_tab("/"))
+  another.click("Puzzle 2")
+  play_out(one, "AV")
+  play_out(another, "AVAT")
+  one.reload()
+  expect stars_at(one, "#stars-1") == 3 and stars_at(one, "#stars-2") == 3
+}
+
+test "the last puzzle leads back to one that's unsolved" {
+  tab = open_tab("/")
+  tab.set_frame_rate(2)
+  tab.click("Puzzle 12")
+  play_out(tab, "AATVTVAVAAVVAVVAVVV")
+  expect stars_at(tab, "#award") == 3
+  tab.click("Next puzzle")
+  expect text_of(tab, "#title") == "First Fold"
+}
+
+test "scores that can't be read don't stop the game" {
+  tab = open_blank_tab()
+  tab.store(:local, "scores", "[oops")
+  tab.visit("/")
+  play_out(tab, "AV")
+  expect text_of(tab, "#best") == "2"
+}

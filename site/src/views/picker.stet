@@ -1,0 +1,31 @@
+// The row of puzzles, each with the stars that it has earned.
+import ../play
+import ../rules/game { stars }
+import ../rules/puzzles { puzzles }
+import ../scores
+
+pub view Picker() {
+  <nav class="picker" aria-label="Puzzles">
+    for index, puzzle in puzzles key index {
+      earned = scores.best(puzzle).map(moves => stars(moves, puzzle.par)) else 0
+      <button
+        class="plain"
+        class.solved={earned > 0}
+        title={puzzle.title}
+        aria-label="Puzzle {index + 1}"
+        aria-describedby="stars-{index + 1}"
+        aria-current={if index == play.puzzle_index { "true" } else { "false" }}
+        on.click={play.open_puzzle(index)}
+      >
+        <span class="tile">{index + 1}</span>
+        <Stars earned={earned} id="stars-{index + 1}"/>
+      </button>
+    }
+  </nav>
+}
+
+pub view Stars(earned: Int, ...span) {
+  <span class="stars" role="img" aria-label="{earned} of 3 stars" ...>
+    for star in 0..3 { <span class.earned={star < earned}>"★"</span> }
+  </span>
+}

@@ -1,0 +1,47 @@
+// What's shown when the ladybugs are all together.
+import ../play
+import ../rules/game { stars }
+import ../rules/puzzles { puzzles }
+import ../rules/strip { Face }
+import ../scores
+import ./picker { Stars }
+
+pub view Victory() {
+  live moves = play.game.move_count()
+  live par = play.game.puzzle.par
+  live next = if play.puzzle_index + 1 < puzzles.size {
+    some(play.puzzle_index + 1)
+  } else {
+    scores.first_unsolved()
+  }
+
+  <div class="victory">
+    <span class="award"><Stars earned={stars(@moves, @par)} id="award"/></span>
+    <p id="verdict">
+      <b>"Gathered in {@moves.with_noun("move", "moves")}!"</b>
+      <small>
+        if @moves > @par { "It can be done in {@par}." } else { "It can’t be done in fewer." }
+        if @next is none { " That’s every puzzle solved." }
+      </small>
+    </p>
+    <div class="row">
+      <button on.click={play.restart()}>"Play again"</button>
+      if @next is some(index) {
+        <button class="gold" autofocus on.click={play.open_puzzle(index)}>"Next puzzle"</button>
+      }
+    </div>
+  </div>
+}
+
+// Petals that fly out from behind the hexagon.
+pub view PetalBurst() {
+  <div class="burst" aria-hidden="true">
+    for petal in 0..36 {
+      <span
+        class="face-{Face.all[petal % Face.all.size].name}"
+        style.rotate="{petal * 10}deg"
+        style.animation-delay="{petal * 137 % 400}ms"
+      ></span>
+    }
+  </div>
+}
