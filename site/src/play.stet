@@ -3,9 +3,10 @@ import ./motion { Motion }
 import ./rules/game { Game }
 import ./rules/grip { Grip, grip_at }
 import ./rules/ladybugs { Move }
-import ./rules/news { report }
+import ./rules/news { advice, report }
 import ./rules/plane { Point }
 import ./rules/puzzles { puzzles }
+import ./rules/solver { solve }
 import ./scores
 
 const invitation = "Tap a glowing corner to pinch, or push it toward the center."
@@ -15,15 +16,28 @@ var games = puzzles.map(puzzle => Game(puzzle))
 pub var puzzle_index = scores.first_unsolved() else 0
 pub var status: Text = invitation
 
-// The pointer that's holding the paper. Whatever changes the game takes the paper out of its hand.
+pub var hinted: Move? = none
+
+// The pointer that's holding the paper.
 var hand: (Int, Grip)? = none
 
 pub live game = @games[@puzzle_index]
 pub live top_face = @game.top_face(@game.position.hexagon)
 pub live bottom_face = @game.bottom_face(@game.position.hexagon)
 
+live solution = solve(@game.position, @game.puzzle.leaves)
+pub live is_stranded = @solution is none
+
 // A win is celebrated once the paper has come to rest.
 pub live is_celebrating = @game.is_won() and motion.current is none
+
+// Every change to the game ends with this, since a hint or a drag only suits the position it began
+// in.
+fn announce(news: Str) {
+  @status = news
+  @hinted = none
+  @hand = none
+}
 
 // The motion that this move would make from here, or none if the layers don't allow it.
 fn motion_for(move: Move, progress: F64) -> Motion? {
@@ -33,10 +47,9 @@ fn motion_for(move: Move, progress: F64) -> Motion? {
 // Makes a move. One that has been dragged partway carries on from there.
 pub fn make(move: Move, progress: F64 = 0.0) {
   started = motion_for(move, progress) else return
-  @hand = none
   before = copy @game
   @games[@puzzle_index].play(move)
-  @status = report(before, @game)
+  announce(report(before, @game))
   if @game.is_won() { scores.record(@game.puzzle.title, @game.move_count()) }
   motion.glide(started, if progress < 0.0 { -1.0 } else { 1.0 })
 }
@@ -44,9 +57,8 @@ pub fn make(move: Move, progress: F64 = 0.0) {
 pub fn undo() {
   turn = copy @game.turns.last() else return
   finished = Motion { from: turn.from, to: @game.position, move: turn.move, progress: 1.0 }
-  @hand = none
   @games[@puzzle_index].undo()
-  @status = "Back one move. {@top_face.title} is on top."
+  announce("Back one move. {@top_face.title} is on top.")
   motion.glide(finished, 0.0)
 }
 
@@ -56,10 +68,16 @@ pub fn restart() {
 }
 
 pub fn open_puzzle(index: Int) {
-  @hand = none
   @puzzle_index = index
-  @status = if @game.move_count() == 0 { invitation } else { "{@top_face.title} is on top." }
+  announce(if @game.move_count() == 0 { invitation } else { "{@top_face.title} is on top." })
   motion.hold(none)
+}
+
+pub fn hint() {
+  moves = @solution else return
+  move = moves.first() else return
+  @hinted = move
+  @status = advice(move, moves.size)
 }
 
 pub fn take_hold(pointer: Int, point: Point) {

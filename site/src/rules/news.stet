@@ -1,7 +1,7 @@
 // What's about to happen and what just has, for the mirror and the status line.
 import ./game { Game }
 import ./hexagon { Pinch, Place }
-import ./ladybugs { Ladybug, Perch, Position, crossing }
+import ./ladybugs { Ladybug, Move, Perch, Position, crossing }
 
 // A step that a pinch would let a ladybug take, between two pats of the underside.
 pub data Ride { key ladybug: Ladybug, from: Place, to: Place }
@@ -45,4 +45,14 @@ pub fn report(before: Game, after: Game) -> Text {
   }
 
   text
+}
+
+pub fn advice(move: Move, moves_left: Int) -> Text {
+  step = match move {
+    :pinch(:up) => "Pinch a ▲ corner."
+    :pinch(:down) => "Pinch a ▼ corner."
+    :turn_over => "Turn it over."
+  }
+
+  "{step} You can finish in {moves_left.with_noun("move", "moves")}."
 }

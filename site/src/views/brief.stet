@@ -32,6 +32,9 @@ pub view Brief() {
       <button disabled={play.game.move_count() == 0} on.click={play.restart()}>
         <Icon name={icons.rotate_ccw}/>"Restart"
       </button>
+      <button disabled={play.is_stranded or play.game.is_won()} on.click={play.hint()}>
+        <Icon name={icons.lightbulb}/>"Hint"
+      </button>
     </div>
   </section>
 }

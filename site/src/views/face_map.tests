@@ -13,6 +13,7 @@ test "a face is a question mark until it's opened, and stays found after Undo" {
   expect tab.attribute(css("#map .current"), "data-link") == "daisy rose"
   expect tab.attribute(css("#map .top"), "data-station") == "rose"
   expect tab.count(css("[data-station=clover] .pinch-down")) == 1
+  expect tab.count(css("#map .pinch-mark")) == 1
   tab.click("Undo")
   expect text_of(tab, "#found") == "3 of 3 faces found"
     and face_in(tab, "[data-station=rose]") == :rose

@@ -6,3 +6,5 @@
 .moves small { color: var(--muted-foreground); font-weight: normal }
 
 #status { min-height: 1.5em; font: italic 1.15rem/1.3 var(--font-heading); text-align: center }
+#stranded { color: #ffb3a3; text-align: center }
+.hinted { box-shadow: 0 0 0 2px var(--gold), 0 0 1.2rem var(--gold) }

@@ -8,7 +8,12 @@ import ./tabletop { Tabletop }
 pub view Stage() {
   <section class="stage" aria-label="The hexagon">
     <Tabletop/>
-    <p id="status" role="status">{play.status}</p>
+    <div role="status">
+      <p id="status">{play.status}</p>
+      if play.is_stranded {
+        <p id="stranded">"They can’t all meet from here. Undo a move or two, or restart."</p>
+      }
+    </div>
     if play.is_celebrating { <Victory/> } else { <Moves/> }
   </section>
 }
@@ -16,7 +21,11 @@ pub view Stage() {
 view Moves() {
   <div class="moves">
     for pinch in Pinch.all { <PinchButton pinch={pinch}/> }
-    <button aria-label="Turn over" on.click={play.make(:turn_over)}>
+    <button
+      class.hinted={play.hinted is some(:turn_over)}
+      aria-label="Turn over"
+      on.click={play.make(:turn_over)}
+    >
       <b><Icon name={icons.arrow_left_right}/>"Turn over"</b>
       <small>"Shows {play.bottom_face.title}"</small>
     </button>
@@ -28,6 +37,7 @@ view PinchButton(pinch: Pinch) {
 
   <button
     class="pinch-{pinch.name}"
+    class.hinted={play.hinted is some(:pinch(advised)) and advised == pinch}
     aria-label="Pinch {pinch.name}"
     aria-describedby="opens-{pinch.name}"
     disabled={@opens is none}
