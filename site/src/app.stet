@@ -3,6 +3,7 @@ import ./views/face_map { FaceMap }
 import ./views/mirror { Mirror }
 import ./views/picker { Picker }
 import ./views/stage { Stage }
+import ./views/unrolled { Unrolled }
 
 view Page() {
   <div class="page dark">
@@ -16,6 +17,7 @@ view Page() {
         <Brief/>
         <div class="guides"><Mirror/><FaceMap/></div>
       </div>
+      <Unrolled/>
     </main>
   </div>
 }

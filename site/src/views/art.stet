@@ -35,14 +35,18 @@ pub view PanelArt(face: Face, leaf: Ladybug?, ladybugs: [Ladybug]) {
     <Pattern face={face}/>
     if leaf is some(ladybug) { <LeafArt ladybug={ladybug}/> }
     <circle class="hole" r="4"/>
-    for i, ladybug in ladybugs key i {
-      <g transform={huddle(i, ladybugs.size)}><LadybugArt ladybug={ladybug}/></g>
-    }
+    <Huddle ladybugs={ladybugs}/>
   </g>
 }
 
+pub view Huddle(ladybugs: [Ladybug]) {
+  for i, ladybug in ladybugs key i {
+    <g transform={seat(i, ladybugs.size)}><LadybugArt ladybug={ladybug}/></g>
+  }
+}
+
 // Ladybugs that share a triangle shrink a little, and sit round its hole.
-fn huddle(index: Int, count: Int) -> Text {
+fn seat(index: Int, count: Int) -> Text {
   if count == 1 { return "rotate(0)" }
   "rotate({360 * index / count}) translate(0 -11) scale(0.75)"
 }
