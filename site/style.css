@@ -48,3 +48,5 @@ button.gold:hover { background: #ffe49b }
 .pinch-up { --pinch: #ffd66b; --mark: polygon(50% 5%, 100% 90%, 0 90%) }
 .pinch-down { --pinch: #8fe3f5; --mark: polygon(0 10%, 100% 10%, 50% 95%) }
 .mark { display: inline-block; width: 0.9em; height: 0.9em; background: var(--pinch); clip-path: var(--mark) }
+
+@page { size: landscape; margin: 10mm }

@@ -14,3 +14,7 @@
 .table > :global(.brief) { grid-area: brief }
 .guides { display: grid; grid-area: guides; gap: 1rem; align-content: start }
 .guides :global(h2) { font-size: 1.1rem }
+
+@media print {
+  .page:has(:global(.printout)) > :is(header, main) { display: none }
+}
