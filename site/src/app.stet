@@ -1,36 +1,45 @@
 import icons { Icon }
+import ./commands
 import ./play
 import ./views/brief { Brief }
 import ./views/face_map { FaceMap }
+import ./views/help { Help }
 import ./views/mirror { Mirror }
 import ./views/picker { Picker }
 import ./views/printout { Printout }
 import ./views/stage { Stage }
 import ./views/unrolled { Unrolled }
 
-view Page() {
-  var is_printing = false
+type Sheet = help | printout
 
-  <div class="page dark">
+view Page() {
+  var sheet: Sheet? = none
+
+  <div class="page dark" on.keydown={commands.hear(event)}>
     <header class="masthead">
       <h1>"The Hexagon’s " <em>"Hidden Faces"</em></h1>
       <Picker/>
-      <div class="row">
-        <button class="ghost" on.click={@is_printing = true}>
-          <Icon name={icons.scissors}/>"Fold your own"
+      <div class="extras">
+        <button class="ghost" aria-label="How to play" on.click={@sheet = :help}>
+          <Icon name={icons.circle_question_mark}/><span>"How to play"</span>
+        </button>
+        <button class="ghost" aria-label="Fold your own" on.click={@sheet = :printout}>
+          <Icon name={icons.printer}/><span>"Fold your own"</span>
         </button>
       </div>
     </header>
     <main>
       <div class="table">
-        <Stage/>
         <Brief/>
+        <Stage/>
         <div class="guides"><Mirror/><FaceMap/></div>
       </div>
       <Unrolled/>
     </main>
-    if @is_printing {
-      <Printout puzzle={play.game.puzzle} on.close={@is_printing = false}/>
+    match @sheet {
+      some(:help) => <Help on.close={@sheet = none}/>
+      some(:printout) => <Printout puzzle={play.game.puzzle} on.close={@sheet = none}/>
+      none => {}
     }
   </div>
 }

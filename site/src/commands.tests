@@ -1,0 +1,39 @@
+import test_tabs { css, open_tab, wait }
+import ./helpers { face_in, text_of }
+
+with test_tabs
+
+test "the game can be played from the keyboard" {
+  tab = open_tab("/")
+  for key in ["t", "shift+r", "a", "t", "z", "h"] { tab.press(key) }
+  expect text_of(tab, "#moves") == "1" and tab.count(css(".hinted")) == 1
+  tab.press("v")
+  wait(2s)
+  expect text_of(tab, "#verdict b") == "Gathered in 2 moves!"
+}
+
+test "a key can't force a pinch that won't open, or undo past the start" {
+  tab = open_tab("/")
+  for key in ["v", "z"] { tab.press(key) }
+  wait(2s)
+  expect text_of(tab, "#moves") == "0" and face_in(tab, "#top") == :daisy
+}
+
+test "a held key makes just one move" {
+  tab = open_tab("/")
+  tab.key_down("t")
+  tab.key_repeat("t")
+  tab.key_up("t")
+  expect text_of(tab, "#moves") == "1"
+}
+
+test "the keys rest while the help is open" {
+  tab = open_tab("/")
+  tab.click("How to play")
+  expect tab.is_visible("Pinch the ▲ corners")
+  tab.press("t")
+  tab.press("escape")
+  expect text_of(tab, "#moves") == "0"
+  tab.press("t")
+  expect text_of(tab, "#moves") == "1"
+}
