@@ -1,19 +1,33 @@
-.page { max-width: 84rem; margin: 0 auto; padding: 0.9rem 1.5rem 3rem; background: none }
+.page { max-width: 88rem; margin: 0 auto; padding: 0.9rem 1.5rem 3rem; background: none }
 
-.masthead { display: flex; flex-wrap: wrap; gap: 0.5rem 1.5rem; align-items: center; justify-content: space-between; margin-bottom: 1rem }
-.masthead h1 { font-size: 1.45rem; font-weight: 400 }
+.masthead, .table { display: grid; grid-template-columns: 18rem minmax(0, 1fr) minmax(19rem, 28%); gap: 1.5rem }
+.masthead { align-items: center; margin-bottom: 1rem }
+.masthead h1 { font-size: 1.35rem; font-weight: 400 }
 .masthead em { color: var(--gold) }
+.extras { display: flex; justify-content: end }
 
-.table {
-  display: grid;
-  grid-template: "brief stage guides" / 18rem minmax(0, 1fr) minmax(19rem, 29%);
-  gap: 1.5rem;
+.guides { display: grid; gap: 1rem; align-content: start }
+.guides :global(h2) { font-size: 1.1rem }
+
+/* On a tablet, the hexagon and its guides share the top, with the brief below. */
+@media (width < 72rem) {
+  .masthead { grid-template-columns: 1fr auto; gap: 0.5rem }
+  .masthead > :global(.picker) { grid-area: 2 / 1 / 3 / 3 }
+  .table { grid-template-columns: minmax(0, 1fr) 19rem; gap: 0.8rem 1.5rem }
+  .guides { grid-area: 2 / 2 / 5 / 3 }
 }
 
-.table > :global(.stage) { grid-area: stage }
-.table > :global(.brief) { grid-area: brief }
-.guides { display: grid; grid-area: guides; gap: 1rem; align-content: start }
-.guides :global(h2) { font-size: 1.1rem }
+/* On a phone there's one column, with the mirror straight after the buttons that it advises on. */
+@media (width < 46rem) {
+  .page { padding: 0.5rem 0.75rem 2rem }
+  .masthead { margin-bottom: 0.5rem }
+  .masthead h1 { font-size: 1.15rem }
+  .extras span { display: none }
+  .table { grid-template-columns: minmax(0, 1fr) }
+  .guides { display: contents }
+  .guides > :global(.mirror) { order: 2 }
+  .guides > :global(.map) { order: 3 }
+}
 
 @media print {
   .page:has(:global(.printout)) > :is(header, main) { display: none }

@@ -104,3 +104,19 @@ test "the status line tells what each move did, and announces a face only once" 
   expect text_of(tab, "#status")
     == "Rose is on top. Skye stepped across. They’re all underneath, so turn it over."
 }
+
+test "the page fits a small phone, a tablet and a laptop" {
+  width = each(340, 800, 1200)
+  tab = open_tab("/")
+  tab.resize(width, 720)
+  tab.click("Puzzle 12")
+  expect not tab.overflows_horizontally(css("html"))
+  buttons = tab.bounding_box(css(".moves"))
+  expect buttons.y + buttons.height <= 720.0
+}
+
+test "nothing that's pressed at random breaks the page" {
+  tab = open_tab("/")
+  tab.set_frame_rate(4)
+  tab.run_random_steps(80)
+}

@@ -11,7 +11,7 @@
 .blade.shaded { fill: color-mix(in srgb, var(--leaf) 82%, var(--vein)) }
 .veins { fill: none; stroke: var(--vein); stroke-width: 1.1; stroke-linecap: round }
 
-.shadow { fill: #0003 }
+.edge { fill: #fffd }
 .legs, .seam { fill: none; stroke: #1d1719; stroke-width: 1.2; stroke-linecap: round; stroke-linejoin: round }
 .head { fill: #1d1719 }
 .eyes { stroke: white; stroke-width: 2.6; stroke-linecap: round }

@@ -113,7 +113,8 @@ table spots(ladybug: Ladybug) -> Str {
 
 pub view LadybugArt(ladybug: Ladybug) {
   <g class="ladybug kind-{ladybug.name}" data-ladybug={ladybug.name}>
-    <ellipse class="shadow" cy="1" rx="13.5" ry="15"/>
+    // The pale edge keeps her from vanishing against her own leaf.
+    <ellipse class="edge" rx="13.5" ry="16"/>
     for side in [1, -1] {
       <g transform="scale({side} 1)">
         <path

@@ -1,6 +1,6 @@
-.brief { display: grid; gap: 0.8rem; align-content: start }
+.brief, .intro, .scoreboard { display: grid; gap: 0.8rem; align-content: start }
 .brief h2 { font-size: 1.7rem; line-height: 1.15 }
-.brief h3 { margin-top: 0.4rem; color: var(--gold); font: 600 0.9rem var(--font-sans) }
+.goal { color: var(--gold); font-size: 0.9rem; font-weight: 600 }
 .blurb { color: var(--muted-foreground) }
 
 .roster { display: grid; gap: 0.35rem; margin: 0; padding: 0; list-style: none }
@@ -17,3 +17,15 @@
 
 .tools { display: flex; gap: 0.4rem }
 .tools button { flex: 1; padding-inline: 0.4rem }
+
+/* Without a column of its own, the brief's parts go above and below the hexagon. */
+@media (width < 72rem) {
+  .brief { display: contents }
+  .intro { grid-column: 1 / -1; gap: 0.15rem; font-size: 0.9rem; text-align: center }
+  .intro .note { display: none }
+  .brief h2 { font-size: 1.3rem }
+  .scoreboard { order: 1; grid-template-columns: 1fr 1.9fr; gap: 0.4rem; align-items: center }
+  .roster { order: 4 }
+  .tally { margin: 0 }
+  .tally dd { font-size: 1.3rem }
+}

@@ -9,20 +9,33 @@ pub view Brief() {
   live puzzle = play.game.puzzle
 
   <section class="brief">
-    <hgroup>
-      <p class="note">"Puzzle {play.puzzle_index + 1} · {play.game.chart.faces().size} faces"</p>
-      <h2 id="title">{@puzzle.title}</h2>
-    </hgroup>
-    <p class="blurb">{@puzzle.blurb}</p>
-    <h3>"Get every ladybug onto the top face"</h3>
+    <div class="intro">
+      <hgroup>
+        <p class="note">"Puzzle {play.puzzle_index + 1} · {play.game.chart.faces().size} faces"</p>
+        <h2 id="title">{@puzzle.title}</h2>
+      </hgroup>
+      <p class="blurb">{@puzzle.blurb}</p>
+      <p class="goal">"Get every ladybug onto the top face."</p>
+    </div>
     <ul class="roster">
       for perch in play.game.position.perches key perch.ladybug { <Whereabouts perch={perch}/> }
     </ul>
+    <Scoreboard/>
+  </section>
+}
+
+view Scoreboard() {
+  live best = scores.best(play.game.puzzle)
+
+  <div class="scoreboard">
     <dl class="tally">
       <div><dt>"Moves"</dt><dd id="moves">{play.game.move_count()}</dd></div>
-      <div><dt>"Par"</dt><dd id="par">{@puzzle.par}</dd></div>
+      <div><dt>"Par"</dt><dd id="par">{play.game.puzzle.par}</dd></div>
       <div>
-        <dt>"Best"</dt><dd id="best">{scores.best(@puzzle).map(moves => "{moves}") else "–"}</dd>
+        <dt>"Best"</dt>
+        <dd id="best">
+          if @best is some(moves) { "{moves}" } else { "–" }
+        </dd>
       </div>
     </dl>
     <div class="tools">
@@ -36,7 +49,7 @@ pub view Brief() {
         <Icon name={icons.lightbulb}/>"Hint"
       </button>
     </div>
-  </section>
+  </div>
 }
 
 view Whereabouts(perch: Perch) {

@@ -70,7 +70,7 @@ view Station(face: Face) {
       }
     </g>
     if @is_found {
-      <text class="name" y={@face_radius + 0.115}>{face.title}</text>
+      <text class="name" y={@face_radius + 0.115}>"{face.number()} {face.title}"</text>
     }
     for pinch in Pinch.all {
       if play.game.opens(pinch) == face {

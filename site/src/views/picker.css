@@ -18,3 +18,9 @@ button:hover .tile { filter: brightness(1.2) }
 
 .stars { color: #ffffff2e; line-height: 1; white-space: nowrap }
 .earned { color: var(--gold) }
+
+@media (width < 46rem) {
+  .picker { flex-wrap: nowrap; gap: 0.15rem }
+  .picker button { flex: 0 1 2.1rem; min-width: 0; font-size: 0.55rem }
+  .tile { width: 100%; height: auto; aspect-ratio: 0.89; font-size: 0.8rem }
+}

@@ -8,10 +8,10 @@ import ./tabletop { Tabletop }
 pub view Stage() {
   <section class="stage" aria-label="The hexagon">
     <Tabletop/>
-    <div role="status">
+    <div class="commentary" role="status">
       <p id="status">{play.status}</p>
       if play.is_stranded {
-        <p id="stranded">"They can’t all meet from here. Undo a move or two, or restart."</p>
+        <p id="stranded">"They can’t all meet from here. Undo or restart."</p>
       }
     </div>
     if play.is_celebrating { <Victory/> } else { <Moves/> }

@@ -1,6 +1,6 @@
 .tabletop {
   position: relative;
-  width: min(100%, max(20rem, 100dvh - 16.5rem));
+  width: min(100%, max(20rem, 100dvh - 14.5rem));
   aspect-ratio: 1;
   isolation: isolate;
   touch-action: pan-y pinch-zoom;
@@ -49,4 +49,12 @@
 @keyframes dance {
   25% { rotate: -22deg; scale: 1.12 }
   75% { rotate: 22deg; scale: 1.12 }
+}
+
+@media (width < 72rem) {
+  .tabletop { width: min(100%, max(17rem, 100dvh - 22rem)) }
+}
+
+@media (width < 46rem) {
+  .tabletop { width: min(100%, max(17rem, 100dvh - 30rem)) }
 }

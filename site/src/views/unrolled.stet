@@ -19,7 +19,7 @@ pub view Unrolled() {
       "their backs. They never change places, and only the ladybugs move. The six in gold are on top."
     </p>
     <div class="scroller" tabindex="0" role="group" aria-label="The strip">
-      <div style.min-width="{@net.width * 4.5}rem" style.max-width="{@net.width * 8.5}rem">
+      <div style.min-width="{@net.width * 3.6}rem" style.max-width="{@net.width * 8.5}rem">
         <NetArt
           id="strip"
           aria-label="Both sides of the strip"
