@@ -1,4 +1,4 @@
-.page { max-width: 88rem; margin: 0 auto; padding: 0.9rem 1.5rem 3rem; background: none }
+.page { max-width: 88rem; margin: 0 auto; padding: 0.9rem 1.5rem 3rem; overflow-x: clip; background: none }
 
 .masthead, .table { display: grid; grid-template-columns: 18rem minmax(0, 1fr) minmax(19rem, 28%); gap: 1.5rem }
 .masthead { align-items: center; margin-bottom: 1rem }

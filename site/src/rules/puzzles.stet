@@ -77,7 +77,7 @@ pub const puzzles: List<Puzzle> = [
     leaves: leaves_for(:ruby, front: [0], back: [10]) + leaves_for(:sunny, front: [7, 13]),
   },
   Puzzle {
-    title: "Three's Company",
+    title: "Three’s Company",
     blurb: "Everyone has somewhere to go. Try to find pinches that carry two at once.",
     design: five_faces,
     par: 10,
@@ -87,7 +87,7 @@ pub const puzzles: List<Puzzle> = [
       + leaves_for(:skye, front: [0], back: [1, 13]),
   },
   Puzzle {
-    title: "Stone's Hexagon",
+    title: "Stone’s Hexagon",
     blurb: "This is the six-faced model that Arthur Stone folded from a straight strip in 1939.",
     design: six_faces,
     par: 10,
@@ -117,7 +117,7 @@ pub const puzzles: List<Puzzle> = [
   },
   Puzzle {
     title: "Seventh Face",
-    blurb: "The strip is crooked now, and there's one more face to find.",
+    blurb: "There’s a seventh face somewhere in these folds. Look in every pocket.",
     design: seven_in_a_cluster,
     par: 15,
     starts: [18, 0, 5],

@@ -30,7 +30,7 @@
 }
 
 @keyframes fly {
-  from { transform: translateY(-600%); opacity: 1 }
+  from { transform: translateY(-850%); opacity: 1 }
   70% { opacity: 1 }
-  to { transform: translateY(-1300%) rotate(260deg) }
+  to { transform: translateY(-1500%) rotate(260deg) }
 }
