@@ -32,6 +32,34 @@ spec fn touches_her_leaf(hexagon: Hexagon, leaves: [Leaf], perch: Perch, triangl
   }
 }
 
+// Whether the ladybug is under this pat, and the pinch presses her against a leaf of hers.
+spec fn meets_her_leaf(
+  hexagon: Hexagon,
+  pinch: Pinch,
+  leaves: [Leaf],
+  perch: Perch,
+  place: Place,
+) -> Bool {
+  hexagon.pats[place].bottom().triangle == perch.triangle
+    and leaves.has(Leaf { ladybug: perch.ladybug, panel: hexagon.pressed_against(place, pinch) })
+}
+
+// Whether she ends on a leaf that the pinch pressed her against, or stays put if there was none.
+spec fn took_her_ride(
+  hexagon: Hexagon,
+  pinch: Pinch,
+  leaves: [Leaf],
+  perch: Perch,
+  triangle: Int,
+) -> Bool {
+  (every place in 0..6 { not meets_her_leaf(hexagon, pinch, leaves, perch, place) }
+      and triangle == perch.triangle)
+    or any place in 0..6 {
+      meets_her_leaf(hexagon, pinch, leaves, perch, place)
+        and triangle == hexagon.pressed_against(place, pinch).triangle
+    }
+}
+
 // The position after a move, or none if the layers don't allow it.
 pub fn Position.after(self, move: Move, leaves: [Leaf]) -> Position? {
   claim (result is none) == (move is :pinch(asked) and @hexagon.flexed(asked) is none)
@@ -51,6 +79,13 @@ pub fn Position.after(self, move: Move, leaves: [Leaf]) -> Position? {
     }
   }
 
+  // And she never misses such a leaf when a pinch presses her against it.
+  claim if result is some(after) and move is :pinch(asked) {
+    every i, perch in @perches {
+      took_her_ride(@hexagon, asked, leaves, perch, after.perches[i].triangle)
+    }
+  }
+
   :pinch(pinch) = move else return Position { ..self, hexagon: @hexagon.turned() }
   hexagon = try @hexagon.flexed(pinch)
   Position { hexagon, perches: @perches.map(perch => carried(@hexagon, pinch, perch, leaves)) }
@@ -59,6 +94,7 @@ pub fn Position.after(self, move: Move, leaves: [Leaf]) -> Position? {
 // Where this pinch leaves the ladybug.
 fn carried(hexagon: Hexagon, pinch: Pinch, perch: Perch, leaves: [Leaf]) -> Perch {
   claim result.ladybug == perch.ladybug
+  claim took_her_ride(hexagon, pinch, leaves, perch, result.triangle)
   claim if hexagon.flexed(pinch) is some(after) and result != perch {
     touches_her_leaf(after, leaves, perch, result.triangle)
   }
