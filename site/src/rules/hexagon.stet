@@ -3,6 +3,7 @@
 // Corners are numbered clockwise from 0 at the top, and pat n lies between corners n and n + 1.
 import ./design { Design, Slot }
 import ./pat { Pat, are_touching, pierced, reading }
+import ./ring { is_whole_loop, once_round, spinning_keeps_the_loop }
 import ./strip { Panel, Strip, Tip, third_tip }
 
 pub type Place = Int where 0 <= it < 6
@@ -16,38 +17,6 @@ pub fn Pinch.raises(self, corner: Int) -> Bool { (corner % 2 == 0) == (self == :
 // The pat on the other side of the ridge from this one. The pinch folds the two back to back.
 pub fn Pinch.partner(self, place: Place) -> Place {
   if @raises(place) { (place + 5) % 6 } else { (place + 1) % 6 }
-}
-
-// Whether these are the triangles of a whole loop, each once and in order, starting anywhere.
-spec fn is_whole_loop(triangles: [Int]) -> Bool {
-  count = triangles.size
-  count > 0 and every i, triangle in triangles {
-    0 <= triangle < count and (triangle == triangles[0] + i or triangle == triangles[0] + i - count)
-  }
-}
-
-proof fn loop_can_start_anywhere(start: [Int], rest: [Int]) {
-  require is_whole_loop(start + rest)
-  claim is_whole_loop(rest + start)
-}
-
-// The triangles that are met by following the paper once round the hexagon.
-spec fn once_round(pats: [Pat; 6], is_clockwise: Bool) -> [Int] {
-  if is_clockwise {
-    reading(pats[0], true)
-      + reading(pats[1], true)
-      + reading(pats[2], true)
-      + reading(pats[3], true)
-      + reading(pats[4], true)
-      + reading(pats[5], true)
-  } else {
-    reading(pats[5], false)
-      + reading(pats[4], false)
-      + reading(pats[3], false)
-      + reading(pats[2], false)
-      + reading(pats[1], false)
-      + reading(pats[0], false)
-  }
 }
 
 pub type Hexagon {
@@ -159,38 +128,16 @@ fn Hexagon.flexed_at_odd_corners(self) -> Hexagon? {
 // The hexagon spun a sixth of a turn, counterclockwise.
 fn Hexagon.rotated_left(self) -> Hexagon {
   [a, b, c, d, e, f] = @pats
-  spec forward =
-    reading(b, true) + reading(c, true) + reading(d, true) + reading(e, true) + reading(f, true)
-  spec backward = reading(f, false)
-    + reading(e, false)
-    + reading(d, false)
-    + reading(c, false)
-    + reading(b, false)
-  if @is_clockwise {
-    proof loop_can_start_anywhere(reading(a, true), forward)
-  } else {
-    proof loop_can_start_anywhere(backward, reading(a, false))
-  }
-
-  Hexagon { ..self, pats: [b, c, d, e, f, a], top_tip: @tip_at(1) }
+  pats = [b, c, d, e, f, a]
+  proof spinning_keeps_the_loop(@pats, pats, @is_clockwise)
+  Hexagon { ..self, pats, top_tip: @tip_at(1) }
 }
 
 fn Hexagon.rotated_right(self) -> Hexagon {
   [a, b, c, d, e, f] = @pats
-  spec forward =
-    reading(a, true) + reading(b, true) + reading(c, true) + reading(d, true) + reading(e, true)
-  spec backward = reading(e, false)
-    + reading(d, false)
-    + reading(c, false)
-    + reading(b, false)
-    + reading(a, false)
-  if @is_clockwise {
-    proof loop_can_start_anywhere(forward, reading(f, true))
-  } else {
-    proof loop_can_start_anywhere(reading(f, false), backward)
-  }
-
-  Hexagon { ..self, pats: [f, a, b, c, d, e], top_tip: @tip_at(1) }
+  pats = [f, a, b, c, d, e]
+  proof spinning_keeps_the_loop(pats, @pats, @is_clockwise)
+  Hexagon { ..self, pats, top_tip: @tip_at(1) }
 }
 
 // A pinch folds two pats back to back into a blade, which then opens at the first one's pocket.
