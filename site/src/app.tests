@@ -14,6 +14,14 @@ test "the first puzzle shows each ladybug and leaf where it lies" {
   expect text_of(tab, ".where") == "On top | Underneath | On top"
 }
 
+test "a ladybug that shows on neither side is said to be inside" {
+  tab = open_tab("/")
+  tab.click("Puzzle 6")
+  expect text_of(tab, ".where") == "On top | Inside | On top"
+  expect ladybugs_in(tab, "#top").size == 2
+    and ladybugs_in(tab, "#underside").all(it => not it.starts_with("sunny"))
+}
+
 test "only the pinch that would open is offered" {
   tab = open_tab("/")
   expect text_of(tab, ".moves small") == "Opens a new face | No pocket here | Shows Clover"
@@ -65,7 +73,9 @@ test "Sunny stays where she is until the blades have closed" {
   tab.click("Pinch up")
   wait(250ms)
   expect ladybugs_in(tab, "#underside") == ["ruby 2", "sunny 5"]
+  expect tab.count(css(".halo")) == 0
   wait(850ms)
+  expect tab.count(css(".halo")) == 1 and tab.count(css("#underside [data-place='0'] .halo")) == 1
   expect ladybugs_in(tab, "#underside") == ["ruby 2", "sunny 0", "skye 5"]
 }
 

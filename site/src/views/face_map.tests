@@ -30,3 +30,12 @@ test "each small face has its own leaves, and the ladybugs as they are now" {
   expect ladybugs_in(tab, "[data-station=clover]") == ["ruby 2", "sunny 0"]
   expect ladybugs_in(tab, "[data-station=daisy]") == ["ruby 2", "sunny 0", "skye 5"]
 }
+
+test "faces that are more than a flex away are off the map" {
+  tab = open_tab("/")
+  tab.click("Puzzle 11")
+  expect text_of(tab, "#map text") == "1 Daisy | ? | 2 Clover"
+  play_out(tab, "A")
+  expect text_of(tab, "#map text") == "1 Daisy | ? | 3 Rose | 2 Clover"
+  expect tab.count(css("#map line")) == 5 and text_of(tab, "#found") == "3 of 7 faces found"
+}

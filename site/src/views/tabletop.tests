@@ -88,3 +88,20 @@ test "a second finger is ignored, and a canceled touch springs back" {
   wait(2s)
   expect tab.count(css(".tabletop.moving")) == 0 and text_of(tab, "#moves") == "0"
 }
+
+test "a nudge springs back, and the right button does nothing" {
+  tab = open_tab("/")
+  drag_along(tab, [(0.0, -1.0), (0.0, -0.8)])
+  release(tab)
+  tab.right_click(css("[data-corner='0']"))
+  expect text_of(tab, "#moves") == "0" and tab.count(css(".tabletop.moving")) == 0
+}
+
+// Ruby's triangle is at the lower right, and its middle is 0.577 radii from the center.
+test "a ladybug is drawn in the middle of her triangle" {
+  tab = open_tab("/")
+  (whole, ruby) =
+    (tab.bounding_box(css(table)), tab.bounding_box(css("#top [data-ladybug=ruby] .edge")))
+  expect ((ruby.x + ruby.width / 2.0 - whole.x) / whole.width).is_near(0.5 + 0.289 / 2.4, 0.005)
+  expect ((ruby.y + ruby.height / 2.0 - whole.y) / whole.height).is_near(0.5 + 0.5 / 2.4, 0.005)
+}

@@ -12,6 +12,7 @@ fn outlined(tab: BrowserTab, side: Str) -> List<Int> {
 // The tab, which is the tenth cell, carries the first triangle's front.
 test "the strip shows only the faces that have been found, and outlines the one on top" {
   tab = open_tab("/")
+  expect tab.has_text(css(".unrolled"), "its 9 triangles")
   expect text_of(tab, "#strip .front text") == "glue | 1 | 2 | 2 | 1 | 1 | 2 | glue"
   expect outlined(tab, "front") == [1, 6, 7] and outlined(tab, "back") == [3, 4, 9]
   play_out(tab, "A")
