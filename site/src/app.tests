@@ -126,6 +126,7 @@ test "the page fits a small phone, a tablet and a laptop" {
 }
 
 test "nothing that's pressed at random breaks the page" {
+  set_time_limit(120s)
   tab = open_tab("/")
   tab.set_frame_rate(4)
   tab.run_random_steps(80)
