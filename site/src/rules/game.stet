@@ -1,7 +1,7 @@
 // One attempt at a puzzle: where things stand, the moves so far, and what's been discovered.
 import ./chart { Chart }
 import ./hexagon { Hexagon, Pinch }
-import ./ladybugs { Move, Position }
+import ./ladybugs { Move, Position, touches_her_leaf }
 import ./puzzles { Puzzle }
 import ./strip { Face, Strip }
 
@@ -15,8 +15,26 @@ pub type Game {
   pub readonly chart: Chart,
   pub readonly turns: List<Turn>,
 }
+  // The strip is the puzzle's own, which is the one that gets printed, and it never changes.
+  claim @strip == @puzzle.strip()
+  claim every method { @puzzle == old @puzzle and @strip == old @strip }
+  // The hexagon is folded from the whole strip.
+  claim @position.hexagon.triangle_count == @strip.triangles.size
+  claim every turn in @turns { turn.from.hexagon.triangle_count == @strip.triangles.size }
+  // The position is where the counted moves lead from the puzzle's start, and each was allowed.
+  claim position_after(0, @turns, @position) == @puzzle.start()
+  claim every i, turn in @turns {
+    turn.from.after(turn.move, @puzzle.leaves) == some(position_after(i + 1, @turns, @position))
+  }
+
+// Where things stood when this many of the turns had been taken.
+spec fn position_after(count: Int, turns: [Turn], latest: Position) -> Position {
+  if 0 <= count < turns.size { turns[count].from } else { latest }
+}
 
 pub fn Game.new(puzzle: Puzzle) -> Game {
+  claim result.puzzle == puzzle and result.turns.is_empty()
+
   Game {
     puzzle,
     strip: puzzle.strip(),
@@ -47,8 +65,6 @@ pub fn Game.play(edit self, move: Move) {
     none => identical(self, old self)
   }
 
-  claim @strip == old @strip and @puzzle == old @puzzle
-
   after = @preview(move) else return
   @chart.visit(@top_face(after.hexagon), @bottom_face(after.hexagon))
   @turns.push(Turn { from: replace(edit @position, after), move })
@@ -56,13 +72,48 @@ pub fn Game.play(edit self, move: Move) {
 
 // Undoing and restarting both leave the map as it is, since the player has still seen those faces.
 pub fn Game.undo(edit self) {
+  claim match (old @turns).last() {
+    some(last) => @position == last.from and @turns + [last] == old @turns
+    none => identical(self, old self)
+  }
+
+  claim @chart == old @chart
+
   turn = @turns.pop() else return
   @position = turn.from
 }
 
 pub fn Game.restart(edit self) {
+  claim @position == @puzzle.start() and @turns.is_empty()
+  claim @chart == old @chart
+
   @position = @puzzle.start()
   @turns.clear()
+}
+
+// All through any game, each ladybug that the puzzle began with is still there.
+pub proof fn no_ladybug_is_lost(game: Game, count: Int) {
+  require 0 <= count <= game.turns.size
+
+  spec perches = position_after(count, game.turns, game.position).perches
+  spec at_first = position_after(0, game.turns, game.position).perches
+  claim perches.size == at_first.size
+  claim every i, perch in perches { perch.ladybug == at_first[i].ladybug }
+
+  if count > 0 { no_ladybug_is_lost(game, count - 1) }
+}
+
+// In no turn of any game has a ladybug moved, except in a pinch and onto a leaf that she touched.
+pub proof fn no_ladybug_jumps(game: Game, index: Int) {
+  require 0 <= index < game.turns.size
+
+  spec turn = game.turns[index]
+  spec after = position_after(index + 1, game.turns, game.position)
+  claim every i, perch in turn.from.perches {
+    after.perches[i] == perch
+      or (turn.move is :pinch(_)
+        and touches_her_leaf(after.hexagon, game.puzzle.leaves, perch, after.perches[i].triangle))
+  }
 }
 
 // Par earns three stars, up to twice par earns two, and any solution earns one.

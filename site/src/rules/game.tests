@@ -13,6 +13,40 @@ test "undoing every move brings back the start" (moves: List<Move>) {
   expect game.position == puzzles[5].start() and game.move_count() == 0
 }
 
+type Step = play(Move) | undo | restart
+
+test "a game is always where the moves that it has kept would lead" (
+  choice: u8,
+  steps: List<Step>,
+) {
+  puzzle = puzzles[Int(choice) % puzzles.size]
+  var game = Game(puzzle), kept = List<Move>()
+  for step in steps {
+    match step {
+      :play(move) => {
+        game.play(move)
+        if replay(puzzle, kept + [move]) is not none { kept.push(move) }
+      }
+      :undo => {
+        game.undo()
+        _ = kept.pop()
+      }
+      :restart => {
+        game.restart()
+        kept.clear()
+      }
+    }
+
+    expect replay(puzzle, kept) == game.position and game.move_count() == kept.size
+  }
+}
+
+fn replay(puzzle: Puzzle, moves: [Move]) -> Position? {
+  var position = puzzle.start()
+  for move in moves { position = try position.after(move, puzzle.leaves) }
+  position
+}
+
 test "a face stays found after a restart" {
   var game = Game(puzzles[0])
   game.play(:pinch(:up))

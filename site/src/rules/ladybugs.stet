@@ -24,7 +24,12 @@ pub const every_move: List<Move> = [:pinch(:up), :pinch(:down), :turn_over]
 pub data Position { hexagon: Hexagon, perches: List<Perch> }
 
 // Whether the ladybug's triangle is touching a leaf of hers on that other triangle.
-spec fn touches_her_leaf(hexagon: Hexagon, leaves: [Leaf], perch: Perch, triangle: Int) -> Bool {
+pub spec fn touches_her_leaf(
+  hexagon: Hexagon,
+  leaves: [Leaf],
+  perch: Perch,
+  triangle: Int,
+) -> Bool {
   any leaf in leaves {
     leaf.ladybug == perch.ladybug and leaf.panel.triangle == triangle and any own: Panel {
       own.triangle == perch.triangle and touch_in(hexagon, own, leaf.panel)
