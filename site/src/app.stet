@@ -1,6 +1,7 @@
 import icons { Icon }
 import ./commands
 import ./play
+import ./scores
 import ./views/brief { Brief }
 import ./views/face_map { FaceMap }
 import ./views/help { Help }
@@ -9,6 +10,9 @@ import ./views/picker { Picker }
 import ./views/printout { Printout }
 import ./views/stage { Stage }
 import ./views/unrolled { Unrolled }
+
+// No handler can save anything, other than the score of a game that has been won.
+claim never uses Storage.set except [scores.record]
 
 type Sheet = help | printout
 

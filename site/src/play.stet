@@ -31,6 +31,18 @@ pub live is_stranded = @solution is none
 // A win is celebrated once the paper has come to rest.
 pub live is_celebrating = @game.is_won() and motion.current is none
 
+// These are tried after every event in every page test.
+tested claim @games.size == puzzles.size
+  and every i, puzzle in puzzles { @games[i].puzzle == puzzle }
+
+tested claim if @hinted is some(move) { @solution?.first() == move }
+
+// Paper that's in motion is making an allowed move, to or from the game's position.
+tested claim if motion.current is some(moving) {
+  moving.from.after(moving.move, @game.puzzle.leaves) == moving.to
+    and (moving.from == @game.position or moving.to == @game.position)
+}
+
 // Every change to the game ends with this, since a hint or a drag only suits the position it began
 // in.
 fn announce(news: Str) {
@@ -50,7 +62,7 @@ pub fn make(move: Move, progress: F64 = 0.0) {
   before = copy @game
   @games[@puzzle_index].play(move)
   announce(report(before, @game))
-  if @game.is_won() { scores.record(@game.puzzle.title, @game.move_count()) }
+  if @game.is_won() { scores.record(@game) }
   motion.glide(started, if progress < 0.0 { -1.0 } else { 1.0 })
 }
 
