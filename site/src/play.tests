@@ -36,3 +36,20 @@ test "a dead end is pointed out, and Undo gets out of it" {
   tab.click("Undo")
   expect tab.count(css("#stranded")) == 0 and tab.is_enabled("Hint")
 }
+
+// After AVV it takes 21 moves, which is the most from any position of any puzzle.
+test "a long way round isn't called a dead end, but a dead end that's far in is" {
+  tab = open_tab("/")
+  tab.set_frame_rate(2)
+  tab.click("Puzzle 12")
+  for (letters, moves_left) in [("T", 20), ("AVV", 21)] {
+    play_out(tab, letters)
+    tab.click("Hint")
+    expect text_of(tab, "#status").ends_with(" You can finish in {moves_left} moves.")
+    expect tab.count(css("#stranded")) == 0
+    tab.click("Restart")
+  }
+
+  play_out(tab, "AAA")
+  expect text_of(tab, "#stranded") == "They can’t all meet from here. Undo or restart."
+}

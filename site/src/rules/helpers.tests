@@ -1,6 +1,8 @@
 import ./design { Design }
 import ./hexagon { Hexagon, Pinch }
+import ./ladybugs { Position, every_move }
 import ./pat { Pat }
+import ./puzzles { Puzzle }
 import ./strip { Face, Panel }
 
 // All 64 designs that have from three to seven faces.
@@ -36,6 +38,20 @@ pub fn every_folding(start: Hexagon) -> List<Hexagon> {
   }
 
   found
+}
+
+// Every position that a player can reach in this puzzle, including those after a win.
+pub fn every_position(puzzle: Puzzle) -> List<Position> {
+  var found = Set.of([puzzle.start()]), next = 0
+  while next < found.size {
+    for move in every_move {
+      if found.key_at(next).after(move, puzzle.leaves) is some(position) { found.add(position) }
+    }
+
+    next += 1
+  }
+
+  found.into_list()
 }
 
 // The upper panel of each sheet, from the top of the pat down.
