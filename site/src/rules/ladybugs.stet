@@ -21,6 +21,8 @@ pub type Move = pinch(Pinch) | turn_over
 
 pub const every_move: List<Move> = [:pinch(:up), :pinch(:down), :turn_over]
 
+claim every move: Move { every_move.has(move) }
+
 pub data Position { hexagon: Hexagon, perches: List<Perch> }
 
 // Whether the ladybug's triangle is touching a leaf of hers on that other triangle.

@@ -1,12 +1,36 @@
 // What's about to happen and what just has, for the mirror and the status line.
 import ./game { Game }
-import ./hexagon { Pinch, Place }
+import ./hexagon { Hexagon, Pinch, Place }
 import ./ladybugs { Ladybug, Move, Perch, Position, crossing }
 
 // A step that a pinch would let a ladybug take, between two pats of the underside.
 pub data Ride { key ladybug: Ladybug, from: Place, to: Place }
 
+// Whether the ride takes this ladybug from the triangle that she's on to the one that she ends on.
+spec fn foretells(ride: Ride, hexagon: Hexagon, perch: Perch, end: Perch) -> Bool {
+  ride.ladybug == perch.ladybug
+    and hexagon.pats[ride.from].bottom().triangle == perch.triangle
+    and hexagon.pats[ride.to].bottom().triangle == end.triangle
+}
+
 pub fn rides(game: Game, pinch: Pinch) -> List<Ride> {
+  spec now = game.position
+  claim if game.preview(:pinch(pinch)) is none { result.is_empty() }
+
+  // Every ladybug that the pinch would move is given a ride, and every ride comes true.
+  claim if game.preview(:pinch(pinch)) is some(after) {
+    every i, perch in now.perches {
+      after.perches[i] == perch
+        or any ride in result { foretells(ride, now.hexagon, perch, after.perches[i]) }
+    }
+  }
+
+  claim if game.preview(:pinch(pinch)) is some(after) {
+    every ride in result {
+      any i, perch in now.perches { foretells(ride, now.hexagon, perch, after.perches[i]) }
+    }
+  }
+
   hexagon = game.position.hexagon
   if hexagon.flexed(pinch) is none { return [] }
   game.position.perches.filter_map(perch => {
