@@ -1,6 +1,8 @@
 import test_tabs { BrowserTab, css, wait }
-import ./rules/ladybugs { Ladybug }
-import ./rules/strip { Face }
+import ./rules/ladybugs { Ladybug, Leaf, Perch }
+import ./rules/plane { Outline, Point, polar }
+import ./rules/puzzles { Puzzle }
+import ./rules/strip { Face, Panel, Tip }
 
 // Presses a button for each letter: A pinches up, V pinches down and T turns the paper over.
 pub fn play_out(tab: BrowserTab, letters: Str) {
@@ -40,3 +42,53 @@ fn marked_in(tab: BrowserTab, drawing: Str, mark: Str) -> List<Text> {
 }
 
 pub fn text_of(tab: BrowserTab, selector: Str) -> Text { tab.texts(css(selector)).join(" | ") }
+
+// What's on one triangle of a drawing.
+pub data Artwork { face: Face? = none, leaves: List<Ladybug> = [], ladybugs: List<Ladybug> = [] }
+
+pub fn artwork_in(tab: BrowserTab, cell: Str) -> Artwork {
+  Artwork {
+    face: face_of(tab, cell),
+    leaves: kinds_in(tab, "{cell} .leaf"),
+    ladybugs: kinds_in(tab, "{cell} .ladybug"),
+  }
+}
+
+// These two go by class, since that's what gives each its colors.
+fn face_of(tab: BrowserTab, cell: Str) -> Face? {
+  if tab.count(css("{cell} [data-face]")) == 0 { return none }
+  classes = tab.attribute(css("{cell} [data-face]"), "class") else panic("{cell} has no class")
+  Face.all.first_where(face => classes.words().list().has("face-{face.name}"))
+}
+
+fn kinds_in(tab: BrowserTab, marks: Str) -> List<Ladybug> {
+  if tab.count(css(marks)) == 0 { return [] }
+  Ladybug.all.flat_map(kind => List.filled(tab.count(css("{marks}.kind-{kind.name}")), kind))
+}
+
+// What the model has on a panel. This shares no code with the views that it checks.
+pub fn artwork_for(panel: Panel, puzzle: Puzzle, perches: [Perch]) -> Artwork {
+  triangle = puzzle.strip().triangles[panel.triangle]
+  Artwork {
+    face: if panel.side == :front { triangle.front } else { triangle.back },
+    leaves: Ladybug.all.filter(ladybug => puzzle.leaves.has(Leaf { ladybug, panel })),
+    ladybugs: Ladybug.all.filter(ladybug => perches.has(Perch { ladybug, triangle: panel.triangle })),
+  }
+}
+
+// The numbers in an attribute, such as a transform.
+pub fn numbers_in(tab: BrowserTab, selector: Str, attribute: Str) -> List<F64> {
+  text = tab.attribute(css(selector), attribute) else panic("{selector} has no {attribute}")
+  text.replace("(", " ").replace(")", " ").words().list().filter_map(word => word.to_float())
+}
+
+// Where an element's transform puts the three tips of a panel.
+pub fn outline_in(tab: BrowserTab, selector: Str) -> Outline {
+  [a, b, c, d, e, f] = numbers_in(tab, selector, "transform") else panic("it isn't a matrix")
+  Outline { tips: [polar(57.735, 0.0), polar(57.735, 120.0), polar(57.735, 240.0)] }
+    .moved(tip => Point { x: a * tip.x + c * tip.y + e, y: b * tip.x + d * tip.y + f })
+}
+
+pub fn coincide(one: Outline, another: Outline) -> Bool {
+  Tip.all.all(tip => one.at(tip).distance(another.at(tip)) < 0.01)
+}
