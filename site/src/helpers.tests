@@ -1,5 +1,5 @@
 import test_tabs { BrowserTab, css, wait }
-import ./rules/ladybugs { Ladybug, Leaf, Perch }
+import ./rules/ladybugs { Ladybug, Leaf, Move, Perch }
 import ./rules/plane { Outline, Point, polar }
 import ./rules/puzzles { Puzzle }
 import ./rules/strip { Face, Panel, Tip }
@@ -15,6 +15,12 @@ pub fn play_out(tab: BrowserTab, letters: Str) {
 
     wait(2s)
   }
+}
+
+pub table letter_for(move: Move) -> Str {
+  :pinch(:up) => "A"
+  :pinch(:down) => "V"
+  :turn_over => "T"
 }
 
 // The face that a drawing shows, so long as all six of its panels agree.
