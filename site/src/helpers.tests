@@ -1,7 +1,9 @@
 import test_tabs { BrowserTab, css, wait }
+import ./rules/game { Game }
+import ./rules/hexagon { Pinch }
 import ./rules/ladybugs { Ladybug, Leaf, Move, Perch }
 import ./rules/plane { Outline, Point, polar }
-import ./rules/puzzles { Puzzle }
+import ./rules/puzzles { Puzzle, puzzles }
 import ./rules/strip { Face, Panel, Tip }
 
 // Presses a button for each letter: A pinches up, V pinches down and T turns the paper over.
@@ -21,6 +23,21 @@ pub table letter_for(move: Move) -> Str {
   :pinch(:up) => "A"
   :pinch(:down) => "V"
   :turn_over => "T"
+}
+
+// Opens a puzzle and finds all of its faces, by making the same pinch for as long as it opens. Returns the
+// game that the page should then be showing.
+pub fn find_every_face(tab: BrowserTab, index: Int) -> Game {
+  var game = Game(puzzles[index]), pinch = Pinch.up
+  tab.set_frame_rate(2)
+  tab.click("Puzzle {index + 1}")
+  while not game.chart.faces().all(face => game.chart.has_found(face)) {
+    if game.opens(pinch) is none { pinch = if pinch == :up { :down } else { :up } }
+    play_out(tab, letter_for(:pinch(pinch)))
+    game.play(:pinch(pinch))
+  }
+
+  game
 }
 
 // The face that a drawing shows, so long as all six of its panels agree.

@@ -136,3 +136,16 @@ test "each side of the hexagon always shows one whole face, and every face can b
     expect seen.size * 3 == strip.triangles.size
   }
 }
+
+// The map relies on this, since a player plans a ride by seeing which panels are side by side.
+test "a face's panels are listed in the order that they go round it, one way or the other" {
+  for design in every_design() {
+    (strip, start) = fold(design)
+    for hexagon in every_folding(start) {
+      listed = strip.panels_of(faces_shown(strip, hexagon).0)
+      places = hexagon.pats.map(pat => listed.find(pat.top()) else panic("a panel isn't listed"))
+      expect listed.size == 6
+      for i, place in places { expect (places[(i + 1) % 6] - place).floor_mod(6) is 1 | 5 }
+    }
+  }
+}

@@ -1,5 +1,9 @@
-import test_tabs { css, open_tab }
-import ../helpers { face_in, ladybugs_in, leaves_in, play_out, text_of }
+import test_tabs { BrowserTab, css, open_tab }
+import ../helpers {
+  artwork_for, artwork_in, face_in, find_every_face, ladybugs_in, leaves_in, numbers_in, outline_in,
+  play_out, text_of,
+}
+import ../rules/puzzles { puzzles }
 
 with test_tabs
 
@@ -38,4 +42,49 @@ test "faces that are more than a flex away are off the map" {
   play_out(tab, "A")
   expect text_of(tab, "#map text") == "1 Daisy | ? | 3 Rose | 2 Clover"
   expect tab.count(css("#map line")) == 5 and text_of(tab, "#found") == "3 of 7 faces found"
+}
+
+test "every small face of every puzzle has its six panels in order, with their leaves and ladybugs" {
+  set_time_limit(120s)
+  tab = open_tab("/")
+  game = find_every_face(tab, each(0..puzzles.size))
+  count = game.strip.triangles.size / 3
+  expect text_of(tab, "#found") == "{count} of {count} faces found"
+  for face in Face.all[..count] {
+    station = "[data-station={face.name}]"
+    expect text_of(tab, "{station} .name") == "{face.number()} {face.title}"
+    expect tab.count(css("{station} [data-place]")) == 6
+    for place, panel in game.strip.panels_of(face) {
+      cell = "{station} [data-place='{place}']"
+      expect artwork_in(tab, cell) == artwork_for(panel, game.puzzle, game.position.perches)
+      expect outline_in(tab, cell).middle().distance(polar(0.577, 60.0 * F64(place) + 30.0)) < 0.01
+    }
+  }
+
+  expect tab.count(css("#map .leaf")) == game.puzzle.leaves.size
+  expect tab.count(css("#map .ladybug")) == 2 * game.puzzle.starts.size
+}
+
+fn station_at(tab: BrowserTab, face: Face) -> Point {
+  [x, y] = numbers_in(tab, "[data-station={face.name}]", "transform") else panic("it isn't placed")
+  Point { x, y }
+}
+
+test "on a map of seven faces, each link joins its two faces, and the marks show where the player is" {
+  set_time_limit(120s)
+  tab = open_tab("/")
+  game = find_every_face(tab, each(10, 11))
+  expect tab.count(css("#map line")) == 11
+  for link in game.chart.links() {
+    line = "[data-link='{link.one.name} {link.another.name}']"
+    expect tab.count(css("{line}.walked")) == if link.is_walked { 1 } else { 0 }
+    for (face, end) in [(link.one, 1), (link.another, 2)] {
+      drawn = Point { x: numbers_in(tab, line, "x{end}")[0], y: numbers_in(tab, line, "y{end}")[0] }
+      expect drawn.distance(station_at(tab, face)) < 0.001
+    }
+  }
+
+  hexagon = game.position.hexagon
+  expect tab.attribute(css("#map .top"), "data-station") == game.top_face(hexagon).name
+  expect tab.attribute(css("#map .bottom"), "data-station") == game.bottom_face(hexagon).name
 }
