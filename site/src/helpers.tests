@@ -20,19 +20,22 @@ pub fn play_out(tab: BrowserTab, letters: Str) {
 }
 
 pub table letter_for(move: Move) -> Str {
-  :pinch(:up) => "A"
+  :pinch(:up)   => "A"
   :pinch(:down) => "V"
-  :turn_over => "T"
+  :turn_over    => "T"
 }
 
-// Opens a puzzle and finds all of its faces, by making the same pinch for as long as it opens. Returns the
-// game that the page should then be showing.
+// Opens a puzzle and finds all of its faces, by making the same pinch for as long as it opens.
+// Returns the game that the page should then be showing.
 pub fn find_every_face(tab: BrowserTab, index: Int) -> Game {
   var game = Game(puzzles[index]), pinch = Pinch.up
   tab.set_frame_rate(2)
   tab.click("Puzzle {index + 1}")
   while not game.chart.faces().all(face => game.chart.has_found(face)) {
-    if game.opens(pinch) is none { pinch = if pinch == :up { :down } else { :up } }
+    if game.opens(pinch) is none {
+      pinch = if pinch == :up { :down } else { :up }
+    }
+
     play_out(tab, letter_for(:pinch(pinch)))
     game.play(:pinch(pinch))
   }
@@ -95,7 +98,10 @@ pub fn artwork_for(panel: Panel, puzzle: Puzzle, perches: [Perch]) -> Artwork {
   Artwork {
     face: if panel.side == :front { triangle.front } else { triangle.back },
     leaves: Ladybug.all.filter(ladybug => puzzle.leaves.has(Leaf { ladybug, panel })),
-    ladybugs: Ladybug.all.filter(ladybug => perches.has(Perch { ladybug, triangle: panel.triangle })),
+    ladybugs: Ladybug.all.filter(ladybug => perches.has(Perch {
+      ladybug,
+      triangle: panel.triangle,
+    })),
   }
 }
 
@@ -108,8 +114,9 @@ pub fn numbers_in(tab: BrowserTab, selector: Str, attribute: Str) -> List<F64> {
 // Where an element's transform puts the three tips of a panel.
 pub fn outline_in(tab: BrowserTab, selector: Str) -> Outline {
   [a, b, c, d, e, f] = numbers_in(tab, selector, "transform") else panic("it isn't a matrix")
-  Outline { tips: [polar(57.735, 0.0), polar(57.735, 120.0), polar(57.735, 240.0)] }
-    .moved(tip => Point { x: a * tip.x + c * tip.y + e, y: b * tip.x + d * tip.y + f })
+  Outline { tips: [polar(57.735, 0.0), polar(57.735, 120.0), polar(57.735, 240.0)] }.moved(
+    tip => Point { x: a * tip.x + c * tip.y + e, y: b * tip.x + d * tip.y + f }
+  )
 }
 
 pub fn coincide(one: Outline, another: Outline) -> Bool {

@@ -2,6 +2,7 @@
 import ./chart { Chart }
 import ./hexagon { Hexagon, Pinch }
 import ./ladybugs { Move, Position, touches_her_leaf }
+import ./pat { pierced }
 import ./puzzles { Puzzle }
 import ./strip { Face, Strip }
 
@@ -46,7 +47,13 @@ pub fn Game.new(puzzle: Puzzle) -> Game {
 
 pub fn Game.move_count(self) -> Int { @turns.size }
 
-pub fn Game.is_won(self) -> Bool { @position.is_gathered() }
+pub fn Game.is_won(self) -> Bool {
+  claim result == every perch in @position.perches {
+    any pat in @position.hexagon.pats { pierced(pat)[0].triangle == perch.triangle }
+  }
+
+  @position.is_gathered()
+}
 
 pub fn Game.top_face(self, hexagon: Hexagon) -> Face { @strip.face_on(hexagon.pats[0].top()) }
 
@@ -56,13 +63,27 @@ pub fn Game.bottom_face(self, hexagon: Hexagon) -> Face { @strip.face_on(hexagon
 pub fn Game.preview(self, move: Move) -> Position? { @position.after(move, @puzzle.leaves) }
 
 // The face that a pinch would bring to the top, or none if the layers don't allow it.
-pub fn Game.opens(self, pinch: Pinch) -> Face? { @top_face(try @position.hexagon.flexed(pinch)) }
+pub fn Game.opens(self, pinch: Pinch) -> Face? {
+  claim (result is none) == (@preview(:pinch(pinch)) is none)
+
+  @top_face(try @position.hexagon.flexed(pinch))
+}
 
 pub fn Game.play(edit self, move: Move) {
-  claim match old @preview(move) {
+  claim match (old @position).after(move, @puzzle.leaves) {
     some(after) =>
       @position == after and @turns == old @turns + [Turn { from: old @position, move }]
     none => identical(self, old self)
+  }
+
+  // The map gains the two faces that the move shows, and no others.
+  claim if (old @position).after(move, @puzzle.leaves) is some(after) {
+    every face: Face {
+      @chart.has_found(face)
+        == ((old @chart).has_found(face)
+          or face == @top_face(after.hexagon)
+          or face == @bottom_face(after.hexagon))
+    }
   }
 
   after = @preview(move) else return

@@ -19,6 +19,19 @@ pub data Handle { key corner: Int, pinch: Pinch }
 pub fn handles(hexagon: Hexagon) -> List<Handle> {
   claim every handle in result { hexagon.flexed(handle.pinch) is not none }
 
+  // Each is on a ridge of its own pinch, and a pinch that opens has one on all three.
+  claim every handle in result {
+    0 <= handle.corner < 6 and handle.pinch.raises(handle.corner)
+  }
+
+  claim every pinch: Pinch {
+    every corner in 0..6 {
+      if pinch.raises(corner) and hexagon.flexed(pinch) is not none {
+        result.has(Handle { corner, pinch })
+      }
+    }
+  }
+
   [0, 1, 2, 3, 4, 5]
     .map(corner => Handle { corner, pinch: if Pinch.up.raises(corner) { :up } else { :down } })
     .filter(handle => hexagon.flexed(handle.pinch) is not none)
@@ -32,10 +45,13 @@ pub type Grip {
   start: Point,
   sweep: Point,
 }
+  claim every method { @move == old @move }
 
 // A handle is pushed toward the center to pinch, and the rest of the paper is swiped to turn it
 // over.
 pub fn grip_at(start: Point, hexagon: Hexagon) -> Grip? {
+  claim if result is some(grip) and grip.move is :pinch(pinch) { hexagon.flexed(pinch) is not none }
+
   for handle in handles(hexagon) {
     corner = corner_point(handle.corner)
     if start.distance(corner) <= handle_radius {

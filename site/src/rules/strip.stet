@@ -47,6 +47,11 @@ pub data Triangle { front: Face, back: Face, loose_tip: Tip }
 pub data Strip { triangles: List<Triangle> }
 
 pub fn Strip.face_on(self, panel: Panel) -> Face {
+  claim result == match panel.side {
+    :front => @triangles[panel.triangle].front
+    :back => @triangles[panel.triangle].back
+  }
+
   triangle = @triangles[panel.triangle]
   if panel.side == :front { triangle.front } else { triangle.back }
 }
