@@ -53,3 +53,26 @@ test "a long way round isn't called a dead end, but a dead end that's far in is"
   play_out(tab, "AAA")
   expect text_of(tab, "#stranded") == "They can’t all meet from here. Undo or restart."
 }
+
+test "the hint's key says nothing at a dead end, or after a win" {
+  (puzzle, letters) = each(("Puzzle 8", "A"), ("Puzzle 1", "AV"))
+  tab = open_tab("/")
+  tab.click(puzzle)
+  play_out(tab, letters)
+  before = text_of(tab, "#status")
+  tab.press("h")
+  expect text_of(tab, "#status") == before and tab.count(css(".hinted")) == 0
+}
+
+test "Undo and Restart leave the other puzzles' games alone" {
+  tab = open_tab("/")
+  play_out(tab, "A")
+  tab.click("Puzzle 2")
+  play_out(tab, "AV")
+  tab.click("Undo")
+  expect text_of(tab, "#moves") == "1"
+  tab.click("Restart")
+  expect text_of(tab, "#moves") == "0" and text_of(tab, "#title") == "The Other Way Round"
+  tab.click("Puzzle 1")
+  expect text_of(tab, "#moves") == "1"
+}

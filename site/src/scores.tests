@@ -67,3 +67,27 @@ test "scores that can't be read don't stop the game" {
   play_out(tab, "AV")
   expect text_of(tab, "#best") == "2"
 }
+
+test "a score that was saved before is read back, and the last puzzle to be solved says so" {
+  tab = open_blank_tab()
+  tab.set_frame_rate(2)
+  entries = puzzles[..11].map(puzzle => "\"{puzzle.title}\":{2 * puzzle.par}")
+  tab.store(:local, "scores", "\{\"best\":\{{entries.join(",")}}}")
+  tab.visit("/")
+  expect text_of(tab, "#title") == "The Whole Garden" and stars_at(tab, "#stars-11") == 2
+  play_out(tab, "AATVTVAVAAVVAVVAVVV")
+  expect text_of(tab, "#verdict small") == "It can’t be done in fewer. That’s every puzzle solved."
+  expect not tab.is_visible("Next puzzle")
+  tab.reload()
+  expect text_of(tab, "#title") == "First Fold" and text_of(tab, "#best") == "4"
+}
+
+test "a better try replaces the best score, and moves that were undone don't count" {
+  tab = open_tab("/")
+  play_out(tab, "TTAV")
+  tab.click("Play again")
+  play_out(tab, "T")
+  tab.click("Undo")
+  play_out(tab, "AV")
+  expect text_of(tab, "#best") == "2" and stars_at(tab, "#stars-1") == 3
+}

@@ -28,3 +28,7 @@ test "every leaf has a panel to itself, on the strip, and a ladybug to match" {
     }
   }
 }
+
+test "no two puzzles share a title, which is what their scores are kept under" {
+  expect Set.of(puzzles.map(puzzle => puzzle.title)).size == puzzles.size
+}

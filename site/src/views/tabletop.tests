@@ -105,3 +105,10 @@ test "a ladybug is drawn in the middle of her triangle" {
   expect ((ruby.x + ruby.width / 2.0 - whole.x) / whole.width).is_near(0.5 + 0.289 / 2.4, 0.005)
   expect ((ruby.y + ruby.height / 2.0 - whole.y) / whole.height).is_near(0.5 + 0.5 / 2.4, 0.005)
 }
+
+test "a swipe that starts off the paper does nothing" {
+  tab = open_tab("/")
+  drag_along(tab, [(-1.1, 0.0), (0.4, 0.0)])
+  release(tab)
+  expect text_of(tab, "#moves") == "0"
+}
