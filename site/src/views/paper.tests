@@ -1,6 +1,6 @@
 import test_tabs { BrowserTab, css, open_tab }
 import ../helpers {
-  artwork_for, artwork_in, coincide, letter_for, numbers_in, outline_in, play_out, text_of,
+  Artwork, artwork_for, artwork_in, coincide, letter_for, numbers_in, outline_in, play_out, text_of,
 }
 import ../rules/game { Game }
 import ../rules/hexagon { Hexagon, Pinch }
@@ -26,6 +26,21 @@ fn expect_both_sides(tab: BrowserTab, game: Game) {
       expect artwork_in(tab, cell) == artwork_for(panel, game.puzzle, game.position.perches)
       expect coincide(outline_in(tab, cell), outline_at(game.position.hexagon, place))
     }
+  }
+}
+
+// The faces are named in the headings, the buttons and the map. Each pat shows its thickness too.
+fn expect_labels(tab: BrowserTab, game: Game) {
+  hexagon = game.position.hexagon
+  bottom = game.bottom_face(hexagon)
+  expect text_of(tab, ".mirror h2") == "Underneath: {bottom.title}"
+  expect tab.name_of(css("#top")) == "{game.top_face(hexagon).title} is on top"
+  expect tab.count(css("#top .layer")) == game.strip.triangles.size - 6
+  for pinch in Pinch.all {
+    face = game.top_face(hexagon.flexed(pinch) else continue)
+    name = if game.chart.has_found(face) { face.title } else { "a new face" }
+    expect text_of(tab, "#opens-{pinch.name}") == "Opens {name}"
+    expect tab.count(css("[data-station={face.name}] .pinch-{pinch.name}")) == 1
   }
 }
 
@@ -85,6 +100,7 @@ test "all along a solution of each puzzle, the page shows and offers just what t
   tab.click("Puzzle {index + 1}")
   for move in solve(game.position, game.puzzle.leaves) else panic("it has no solution") {
     expect_both_sides(tab, game)
+    expect_labels(tab, game)
     expect_pinches(tab, game)
     expect_arrows(tab, game)
     expect_roster(tab, game)
@@ -93,6 +109,8 @@ test "all along a solution of each puzzle, the page shows and offers just what t
   }
 
   expect_both_sides(tab, game)
+  kinds = game.position.perches.map(perch => perch.ladybug)
+  expect artwork_in(tab, ".roster") == Artwork { leaves: kinds, ladybugs: kinds }
   expect tab.count(css("#top .ladybug")) == game.puzzle.starts.size
   expect text_of(tab, "#verdict b") == "Gathered in {game.puzzle.par} moves!"
 }

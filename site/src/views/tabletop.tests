@@ -112,3 +112,14 @@ test "a swipe that starts off the paper does nothing" {
   release(tab)
   expect text_of(tab, "#moves") == "0"
 }
+
+test "each handle is drawn where a tap takes hold of it" {
+  set_time_limit(120s)
+  tab = open_tab("/")
+  tab.set_frame_rate(2)
+  for corner in 0..6 {
+    tab.click(css("[data-corner='{corner}']"))
+    wait(2s)
+    expect text_of(tab, "#moves") == "{corner + 1}"
+  }
+}
