@@ -15,7 +15,7 @@ There are twelve puzzles, with from three to seven faces, and each can be printe
 It's written in Stet, whose pages are experimental. It has been tried only in Chromium.
 
     stet run --watch    # serves it at http://127.0.0.1:8080
-    stet test           # runs the tests, some of which need Chromium
+    stet test           # runs the tests, which take a few minutes and need Chromium
     stet prove          # proves the claims
     stet release        # writes the site to site/dist
 
@@ -33,23 +33,45 @@ face is on top.
 
 ## The rules that it keeps
 
+A game's strip is always its puzzle's, and its position is always where its counted moves lead from
+the puzzle's start. That's proved of the `Game` type, so no handler can break it, and the first three
+rules below hold all through any game, whatever is pressed.
+
 | Rule | Proved | Only tested |
 |-|-|-|
-| Every triangle keeps its place along the strip. | After any moves, following the paper round the hexagon meets every triangle once, in the strip's order. No move changes the faces on a triangle. | That no crease tears, that the paper never passes through itself, and that each side always shows one whole face. |
-| Only flexes that the layers allow are offered. | A pinch works just when the pat before each of its three ridges has a pocket. Any other pinch leaves the game as it was, and gets no handle. | That this is where paper would open, against a model that sees only stacks and creases. That the buttons agree. |
-| A ladybug transfers only between panels that touch. | She moves only onto a leaf of hers that her triangle then touches, and never when the paper is turned over. She always moves when a pinch presses her against one, and none is ever lost. | That the mirror's arrows and the status line agree. |
-| The printed strip has the model's face order. | Each cell of the printout, front and back, is given the face that the model has on that panel. The tab carries the one panel that it's glued over. | The cells' shapes, and the drawing. A test folds each puzzle's printout by its own steps, and gets the hexagon on screen, layer for layer. Nobody has yet folded one from real paper. |
+| Every triangle keeps its place along the strip. | Following the paper round the hexagon meets every triangle of the game's strip once, in order. No move, Undo or Restart changes the faces on a triangle. | That no crease tears, that the paper never passes through itself, and that each side always shows one whole face. |
+| Only flexes that the layers allow are offered. | A pinch works just when the pat before each of its three ridges has a pocket, and just then are those ridges listed as handles. Any other pinch leaves the game as it was, and a press can't take hold of it. | That this is where paper would open, against a model that sees only stacks and creases. That the buttons and the drawn handles agree. |
+| A ladybug transfers only between panels that touch. | She moves only onto a leaf of hers that her triangle then touches, and never when the paper is turned over. She always moves when a pinch presses her against one, and none is ever lost. The mirror's list of rides has every such step, and each ride on it comes true. | That the arrows are drawn from that list, and that the status line names just those who crossed. |
+| The printed strip has the model's face order. | Each cell of the printout, front and back, is given the face that the model has on that panel. The tab carries the one panel that it's glued over. | The cells' shapes, and the drawing of their faces, leaves and ladybugs. A test folds each puzzle's printout by its own steps, and gets the hexagon on screen, layer for layer. Nobody has yet folded one from real paper. |
+| Undo and Restart go back. | Undo takes back just the last move, and Restart takes back all. Neither changes the map. | That the buttons and keys act on the puzzle that's showing. |
+| A score is earned. | A game is won just when every ladybug's triangle is on top of its pat. Only one function saves anything, and it's only ever given a game that's won. | That it saves the lowest count of moves, and the stars that this earns. |
+| Hints and dead ends are right. | The moves that the solver gives are all allowed, and gather the ladybugs. | That no way is shorter, that a dead end has no way at all, and each par. That the page shows the solver's answer. |
+| The map grows as faces are found. | A move adds its new top and bottom faces to those found, and no others. | Reading those two faces off the paper, the links, and the small faces. |
 
-The tests of tearing, crossing and opening try every position of all 64 designs that the model can
-describe with up to seven faces. The pars, hints, dead ends, map, animation, dragging and scores are
-only tested.
+The proofs stop at the drawing, and say nothing about a call that panics. They take a puzzle's start
+as given: which face each panel gets, and where its ladybugs begin, are only tested. So are the
+animation and dragging.
+
+This is how far the tests go:
+
+- **Every position of all 64 designs** that the model can describe with up to seven faces: tearing,
+  paper passing through itself, opening, whole faces, and the order of a small face's panels.
+- **Every position that a player can reach** in the twelve puzzles, some 19,000 in all: the solver,
+  against a search that works back from the wins, and who the rides and the status line name.
+- **Every puzzle, read back from the page:** each cell of the printout, each panel of the map's small
+  faces, and at each step of a best solution, the hexagon, mirror, arrows and buttons. The unfolded
+  strip is read cell by cell for three puzzles. These tests read elements and where they're put, and
+  not pixels, so a wrong color or shape would get past them.
+- **After each event in a page test,** three `tested claim`s in play.stet check that each puzzle has
+  its own game, that a hint is the solver's next move, and that moving paper is making an allowed
+  move to or from the game's position.
 
 ## The code
 
 | In site/src | What it has |
 |-|-|
-| rules/ | Plain types and functions, with all of the claims. Start with strip, pat, hexagon and ladybugs. |
-| play.stet, motion.stet, scores.stet, commands.stet | The page's state, and what changes it. |
+| rules/ | Plain types and functions, with most of the claims. Start with strip, pat, hexagon and ladybugs. |
+| play.stet, motion.stet, scores.stet, commands.stet | The page's state, and what changes it. The claims about saving are in scores.stet and app.stet. |
 | views/ | The drawing, with a style sheet beside each file. |
 
 The page uses Stet's look, icons, dialogs and shortcuts. It leaves two parts that might have fitted.
