@@ -76,3 +76,17 @@ test "Undo and Restart leave the other puzzles' games alone" {
   tab.click("Puzzle 1")
   expect text_of(tab, "#moves") == "1"
 }
+
+test "a reload carries on with the same puzzle, its moves and its map" {
+  tab = open_tab("/")
+  tab.click("Puzzle 12")
+  play_out(tab, "AAT")
+  tab.click("Undo")
+  tab.click("Undo")
+  tab.reload()
+  expect text_of(tab, "#title") == "The Whole Garden" and text_of(tab, "#moves") == "1"
+  expect text_of(tab, "#found") == "4 of 7 faces found"
+  expect text_of(tab, "#status") == "Rose is on top."
+  tab.click("Undo")
+  expect text_of(tab, "#status") == "Back one move. Daisy is on top."
+}
