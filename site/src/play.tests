@@ -1,5 +1,5 @@
-import test_tabs { css, open_tab, wait }
-import ./helpers { play_out, text_of }
+import test_tabs { BrowserTab, css, open_tab, wait }
+import ./helpers { artwork_for, artwork_in, letter_for, play_out, text_of }
 
 with test_tabs
 
@@ -89,4 +89,52 @@ test "a reload carries on with the same puzzle, its moves and its map" {
   expect text_of(tab, "#status") == "Rose is on top."
   tab.click("Undo")
   expect text_of(tab, "#status") == "Back one move. Daisy is on top."
+}
+
+type Step = make(Move) | undo | restart | next_puzzle | reload | switch_tabs
+
+// The model is one set of games that's never saved or loaded.
+test "no move or found face is lost, whenever the player reloads or changes tabs" (
+  steps: [Step; 10],
+) {
+  set_time_limit(120s)
+  tabs = [open_tab("/"), open_tab("/")]
+  for tab in tabs { tab.set_frame_rate(1) }
+  var model = puzzles[..3].map(puzzle => Game(puzzle)), index = 2, front = 0
+  for step in steps {
+    tab = tabs[front]
+    tab.click("Puzzle {index + 1}")
+    match step {
+      :make(move) => {
+        tab.press(letter_for(move).lower_ascii())
+        model[index].play(move)
+      }
+      :undo => {
+        tab.press("z")
+        model[index].undo()
+      }
+      :restart => {
+        tab.press("shift+r")
+        model[index].restart()
+      }
+      :next_puzzle => index = (index + 1) % model.size
+      :reload => tab.reload()
+      :switch_tabs => front = 1 - front
+    }
+
+    expect_showing(tabs[front], index, model[index])
+  }
+
+  tabs[front].reload()
+  for i, game in model { expect_showing(tabs[front], i, game) }
+}
+
+fn expect_showing(tab: BrowserTab, index: Int, game: Game) {
+  tab.click("Puzzle {index + 1}")
+  expect text_of(tab, "#moves") == "{game.move_count()}"
+  expect tab.count(css("#map .walked")) == game.chart.links().count(link => link.is_walked)
+  for place, pat in game.position.hexagon.pats {
+    expect artwork_in(tab, "#top [data-place='{place}']")
+      == artwork_for(pat.top(), game.puzzle, game.position.perches)
+  }
 }
