@@ -10,7 +10,9 @@ There are twelve puzzles, with from three to seven faces, and each can be printe
 - **A ladybug steps across** when the underside folds her against a leaf of her color. The mirror
   shows who would go, and the map shows the faces found so far.
 - **Par** is the fewest moves possible, and earns three stars. Up to twice par earns two. Undo and
-  hints are free. Best scores are kept in the browser, but a game in progress is lost on a reload.
+  hints are free.
+- **The browser keeps** each puzzle's best score, moves and map, and its tabs share them. The page
+  opens at the puzzle that was last played, or if that was won, at the first that's unsolved.
 
 It's written in Stet, whose pages are experimental. It has been tried only in Chromium.
 
@@ -44,7 +46,8 @@ rules below hold all through any game, whatever is pressed.
 | A ladybug transfers only between panels that touch. | She moves only onto a leaf of hers that her triangle then touches, and never when the paper is turned over. She always moves when a pinch presses her against one, and none is ever lost. The mirror's list of rides has every such step, and each ride on it comes true. | That the arrows are drawn from that list, and that the status line names just those who crossed. |
 | The printed strip has the model's face order. | Each cell of the printout, front and back, is given the face that the model has on that panel. The tab carries the one panel that it's glued over. | The cells' shapes, and the drawing of their faces, leaves and ladybugs. A test folds each puzzle's printout by its own steps, and gets the hexagon on screen, layer for layer. Nobody has yet folded one from real paper. |
 | Undo and Restart go back. | Undo takes back just the last move, and Restart takes back all. Neither changes the map. | That the buttons and keys act on the puzzle that's showing. |
-| A score is earned. | A game is won just when every ladybug's triangle is on top of its pat. Only one function saves anything, and it's only ever given a game that's won. | That it saves the lowest count of moves, and the stars that this earns. |
+| A score is earned. | A game is won just when every ladybug's triangle is on top of its pat. The function that saves scores is only ever given a game that's won. | That it saves the lowest count of moves, and the stars that this earns. |
+| A reload loses nothing. | Whatever is read back, the game that's made from it keeps the first three rules. | That every change is saved, and comes back as it was, in this tab or another. |
 | Hints and dead ends are right. | The moves that the solver gives are all allowed, and gather the ladybugs. | That no way is shorter, that a dead end has no way at all, and each par. That the page shows the solver's answer. |
 | The map grows as faces are found. | A move adds its new top and bottom faces to those found, and no others. | Reading those two faces off the paper, the links, and the small faces. |
 
@@ -71,7 +74,7 @@ This is how far the tests go:
 | In site/src | What it has |
 |-|-|
 | rules/ | Plain types and functions, with most of the claims. Start with strip, pat, hexagon and ladybugs. |
-| play.stet, motion.stet, scores.stet, commands.stet | The page's state, and what changes it. The claims about saving are in scores.stet and app.stet. |
+| play.stet, motion.stet, saves.stet, scores.stet, commands.stet | The page's state, and what changes it. The claims about saving are in scores.stet and app.stet. |
 | views/ | The drawing, with a style sheet beside each file. |
 
 The page uses Stet's look, icons, dialogs and shortcuts. It leaves two parts that might have fitted.

@@ -1,6 +1,7 @@
 import icons { Icon }
 import ./commands
 import ./play
+import ./saves
 import ./scores
 import ./views/brief { Brief }
 import ./views/face_map { FaceMap }
@@ -11,8 +12,8 @@ import ./views/printout { Printout }
 import ./views/stage { Stage }
 import ./views/unrolled { Unrolled }
 
-// No handler can save anything, other than the score of a game that has been won.
-claim never uses Storage.set except [scores.record]
+// No handler can save anything, other than a game, or the score of one that has been won.
+claim never uses Storage.set except [saves.save, scores.record]
 
 type Sheet = help | printout
 

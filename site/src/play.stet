@@ -7,14 +7,21 @@ import ./rules/news { advice, report }
 import ./rules/plane { Point }
 import ./rules/puzzles { puzzles }
 import ./rules/solver { solve }
+import ./saves
 import ./scores
 
-const invitation = "Tap a glowing corner to pinch, or push it toward the center."
+fn greeting(opened: Game) -> Text {
+  if opened.move_count() > 0 {
+    return "{opened.top_face(opened.position.hexagon).title} is on top."
+  }
+
+  "Tap a glowing corner to pinch, or push it toward the center."
+}
 
 // Every puzzle has its own game, so looking at another one loses nothing.
-var games = puzzles.map(puzzle => Game(puzzle))
-pub var puzzle_index = scores.first_unsolved() else 0
-pub var status: Text = invitation
+var games = puzzles.map(puzzle => saves.load(puzzle))
+pub var puzzle_index = saves.unfinished() else scores.first_unsolved() else 0
+pub var status = greeting(@games[@puzzle_index])
 
 pub var hinted: Move? = none
 
@@ -61,6 +68,7 @@ pub fn make(move: Move, progress: F64 = 0.0) {
   started = motion_for(move, progress) else return
   before = copy @game
   @games[@puzzle_index].play(move)
+  saves.save(@game)
   announce(report(before, @game))
   if @game.is_won() { scores.record(@game) }
   motion.glide(started, if progress < 0.0 { -1.0 } else { 1.0 })
@@ -70,19 +78,29 @@ pub fn undo() {
   turn = copy @game.turns.last() else return
   finished = Motion { from: turn.from, to: @game.position, move: turn.move, progress: 1.0 }
   @games[@puzzle_index].undo()
+  saves.save(@game)
   announce("Back one move. {@top_face.title} is on top.")
   motion.glide(finished, 0.0)
 }
 
 pub fn restart() {
   @games[@puzzle_index].restart()
+  saves.save(@game)
   open_puzzle(@puzzle_index)
 }
 
 pub fn open_puzzle(index: Int) {
   @puzzle_index = index
-  announce(if @game.move_count() == 0 { invitation } else { "{@top_face.title} is on top." })
+  announce(greeting(@game))
   motion.hold(none)
+}
+
+// Takes up the games as another tab has left them, so that the next move here doesn't erase its
+// own.
+pub fn load_games() {
+  before = copy @game
+  @games = puzzles.map(puzzle => saves.load(puzzle))
+  if @game != before { open_puzzle(@puzzle_index) }
 }
 
 pub fn hint() {

@@ -1,5 +1,7 @@
+import random
 import test_tabs { BrowserTab, css, open_tab, wait }
 import ./helpers { artwork_for, artwork_in, letter_for, play_out, text_of }
+import ./rules/ladybugs { every_move }
 
 with test_tabs
 
@@ -93,18 +95,21 @@ test "a reload carries on with the same puzzle, its moves and its map" {
 
 type Step = make(Move) | undo | restart | next_puzzle | reload | switch_tabs
 
+// Moves are listed twice, so that games get somewhere between restarts.
+const steps: List<Step> = (every_move + every_move).map(move => Step.make(move))
+  + [:undo, :restart, :next_puzzle, :reload, :switch_tabs]
+
 // The model is one set of games that's never saved or loaded.
-test "no move or found face is lost, whenever the player reloads or changes tabs" (
-  steps: [Step; 10],
-) {
+test "no move or found face is lost, whenever the player reloads or changes tabs" {
   set_time_limit(120s)
+  var dice = random.new(each(0..4))
   tabs = [open_tab("/"), open_tab("/")]
   for tab in tabs { tab.set_frame_rate(1) }
   var model = puzzles[..3].map(puzzle => Game(puzzle)), index = 2, front = 0
-  for step in steps {
+  for _ in 0..40 {
     tab = tabs[front]
     tab.click("Puzzle {index + 1}")
-    match step {
+    match steps[dice.below(steps.size)] {
       :make(move) => {
         tab.press(letter_for(move).lower_ascii())
         model[index].play(move)

@@ -8,7 +8,7 @@ import ./strip { Face }
 // A link has been walked once the player has had its two faces showing.
 pub data Link { one: Face, another: Face, is_walked: Bool }
 
-pub type Chart { design: Design, walked: List<(Face, Face)> }
+pub type Chart { design: Design, pub readonly walked: List<(Face, Face)> }
 
 pub fn Chart.new(design: Design) -> Chart { Chart { design, walked: [(:daisy, :clover)] } }
 

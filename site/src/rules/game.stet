@@ -1,4 +1,5 @@
 // One attempt at a puzzle: where things stand, the moves so far, and what's been discovered.
+import json { Json }
 import ./chart { Chart }
 import ./hexagon { Hexagon, Pinch }
 import ./ladybugs { Move, Position, touches_her_leaf }
@@ -43,6 +44,24 @@ pub fn Game.new(puzzle: Puzzle) -> Game {
     chart: Chart(puzzle.design),
     turns: [],
   }
+}
+
+// What's saved of a game. It has no positions, so nothing that's read back can break the rules.
+pub data Progress { moves: List<Move> = [], walked: List<(Face, Face)> = [] }
+pub Progress is Json
+
+pub fn Game.progress(self) -> Progress {
+  Progress { moves: @turns.map(turn => turn.move), walked: @chart.walked }
+}
+
+pub fn Game.resume(puzzle: Puzzle, progress: Progress) -> Game {
+  claim result.puzzle == puzzle
+
+  var chart = Chart(puzzle.design)
+  for (top, bottom) in progress.walked { chart.visit(top, bottom) }
+  var game = Game { ..Game(puzzle), chart }
+  for move in progress.moves { game.play(move) }
+  game
 }
 
 pub fn Game.move_count(self) -> Int { @turns.size }

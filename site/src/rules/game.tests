@@ -15,7 +15,7 @@ test "undoing every move brings back the start" (moves: List<Move>) {
 
 type Step = play(Move) | undo | restart
 
-test "a game is always where the moves that it has kept would lead" (
+test "a game is always where its kept moves lead, and resumes just as it was" (
   choice: u8,
   steps: List<Step>,
 ) {
@@ -38,6 +38,7 @@ test "a game is always where the moves that it has kept would lead" (
     }
 
     expect replay(puzzle, kept) == game.position and game.move_count() == kept.size
+    expect Game.resume(puzzle, game.progress()) == game
   }
 }
 

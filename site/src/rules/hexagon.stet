@@ -1,6 +1,7 @@
 // The folded hexagon, and the two things that can be done to it: a pinch flex, and turning it over.
 //
 // Corners are numbered clockwise from 0 at the top, and pat n lies between corners n and n + 1.
+import json { Json }
 import ./design { Design, Slot }
 import ./pat { Pat, are_touching, pierced, reading }
 import ./ring { is_whole_loop, once_round, spinning_keeps_the_loop }
@@ -11,6 +12,7 @@ pub type Place = Int where 0 <= it < 6
 // A pinch raises every other corner into a ridge. Those three make a triangle, which points either
 // up or down.
 pub type Pinch = up | down
+pub Pinch is Json
 
 pub fn Pinch.raises(self, corner: Int) -> Bool { (corner % 2 == 0) == (self == :up) }
 

@@ -2,6 +2,7 @@
 //
 // A pinch flex only ever presses a face against itself, so a ladybug that kept to one side of the
 // paper could never change faces. Instead she sits in a hole in her triangle, and is on both sides.
+import json { Json }
 import ./hexagon { Hexagon, Pinch, Place, flex_presses_underside, touch_in }
 import ./strip { Panel }
 
@@ -18,6 +19,7 @@ pub data Leaf { ladybug: Ladybug, panel: Panel }
 pub data Perch { ladybug: Ladybug, triangle: Int }
 
 pub type Move = pinch(Pinch) | turn_over
+pub Move is Json
 
 pub const every_move: List<Move> = [:pinch(:up), :pinch(:down), :turn_over]
 

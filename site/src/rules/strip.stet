@@ -1,4 +1,5 @@
 // The paper: a strip of triangles, each with a piece of one face on either side.
+import json { Json }
 
 pub table Face | title: Str {
   daisy        | "Daisy"
@@ -9,6 +10,8 @@ pub table Face | title: Str {
   violet       | "Violet"
   lotus        | "Lotus"
 }
+
+pub Face is Json
 
 // The number that's printed on the face, counting from 1.
 pub fn Face.number(self) -> Int { Int(self) + 1 }
