@@ -123,3 +123,29 @@ test "each handle is drawn where a tap takes hold of it" {
     expect text_of(tab, "#moves") == "{corner + 1}"
   }
 }
+
+fn open_touch_screen(width: Int, height: Int) -> BrowserTab {
+  tab = open_blank_tab()
+  tab.add_touch_screen()
+  tab.resize(width, height)
+  tab.visit("/")
+  tab.set_frame_rate(2)
+  tab
+}
+
+// Presses the middle of a handle with a finger, which slips by this many pixels before it lifts.
+fn tap_handle(tab: BrowserTab, corner: Int, slip: Point) {
+  (whole, handle) =
+    (tab.bounding_box(css(table)), tab.bounding_box(css("[data-corner='{corner}']")))
+  (x, y) = (handle.x - whole.x + handle.width / 2.0, handle.y - whole.y + handle.height / 2.0)
+  tab.finger_down(css(table), x, y)
+  tab.finger_move(css(table), x + slip.x, y + slip.y)
+  tab.finger_up()
+  wait(2s)
+}
+
+test "on a phone, a finger that slips a little still taps a handle" {
+  tab = open_touch_screen(390, 760)
+  tap_handle(tab, 0, Point { x: 8.0, y: 0.0 })
+  expect text_of(tab, "#moves") == "1"
+}
