@@ -1,5 +1,6 @@
 import test_tabs { BrowserTab, css, open_blank_tab, open_tab, wait }
 import ../helpers { face_in, play_out, text_of }
+import ../rules/plane { polar }
 
 with test_tabs
 
@@ -148,4 +149,17 @@ test "on a phone, a finger that slips a little still taps a handle" {
   tab = open_touch_screen(390, 760)
   tap_handle(tab, 0, Point { x: 8.0, y: 0.0 })
   expect text_of(tab, "#moves") == "1"
+}
+
+// Chromium lets a finger slip by 15 pixels on a button.
+test "on any screen, a handle takes each tap that a button would, and a nudge isn't one" {
+  set_time_limit(120s)
+  (width, height) = each((320, 568), (800, 1100), (1600, 1200))
+  tab = open_touch_screen(width, height)
+  for corner in 0..6 {
+    tap_handle(tab, corner, polar(25.0, 120.0 * F64(corner)))
+    expect text_of(tab, "#moves") == "{corner}"
+    tap_handle(tab, corner, polar(15.0, 120.0 * F64(corner)))
+    expect text_of(tab, "#moves") == "{corner + 1}"
+  }
 }
