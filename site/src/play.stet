@@ -110,11 +110,11 @@ pub fn hint() {
   @status = advice(move, moves.size)
 }
 
-pub fn take_hold(pointer: Int, point: Point) {
+pub fn take_hold(pointer: Int, point: Point, slack: F64) {
   // A pointer that's pressed again was let go without the page hearing of it.
   drop_paper(pointer)
   if @hand is not none { return }
-  @hand = grip_at(point, @game.position.hexagon).map(grip => (pointer, grip))
+  @hand = grip_at(point, slack, @game.position.hexagon).map(grip => (pointer, grip))
 }
 
 fn grip_of(pointer: Int) -> Grip? {

@@ -7,9 +7,6 @@ import ./pose { corner_point }
 
 pub const handle_radius = 0.24
 
-// A press that strays less than this is a tap.
-const slack = 0.06
-
 // A drag that gets this far finishes by itself, and a shorter one springs back.
 const tipping_point = 0.2
 
@@ -37,34 +34,35 @@ pub fn handles(hexagon: Hexagon) -> List<Handle> {
     .filter(handle => hexagon.flexed(handle.pinch) is not none)
 }
 
-// `sweep` is the drag that would make the whole move.
+// `sweep` is the drag that would make the whole move, and a press that stays within `slack` is a tap.
 pub type Grip {
   pub readonly move: Move,
   pub readonly progress: F64 = 0.0,
   pub readonly has_strayed: Bool = false,
   start: Point,
   sweep: Point,
+  slack: F64,
 }
   claim every method { @move == old @move }
 
 // A handle is pushed toward the center to pinch, and the rest of the paper is swiped to turn it
 // over.
-pub fn grip_at(start: Point, hexagon: Hexagon) -> Grip? {
+pub fn grip_at(start: Point, slack: F64, hexagon: Hexagon) -> Grip? {
   claim if result is some(grip) and grip.move is :pinch(pinch) { hexagon.flexed(pinch) is not none }
 
   for handle in handles(hexagon) {
     corner = corner_point(handle.corner)
     if start.distance(corner) <= handle_radius {
-      return Grip { move: :pinch(handle.pinch), start, sweep: corner.times(-1.7) }
+      return Grip { move: :pinch(handle.pinch), start, sweep: corner.times(-1.7), slack }
     }
   }
 
   if start.distance(origin) > 1.0 { return none }
-  Grip { move: :turn_over, start, sweep: Point { x: 2.0, y: 0.0 } }
+  Grip { move: :turn_over, start, sweep: Point { x: 2.0, y: 0.0 }, slack }
 }
 
 pub fn Grip.drag_to(edit self, point: Point) {
-  @has_strayed = @has_strayed or point.distance(@start) > slack
+  @has_strayed = @has_strayed or point.distance(@start) > @slack
   share = point.minus(@start).dot(@sweep) / @sweep.dot(@sweep)
   @progress = share.clamp(if @move == :turn_over { -1.0 } else { 0.0 }, 1.0)
 }

@@ -14,6 +14,9 @@ fn point_under(event: PointerEvent) -> Point {
   Point { x: event.x / event.width - 0.5, y: event.y / event.height - 0.5 }.times(span)
 }
 
+// A tap may slip by 16 pixels, as it may on a button, however large the hexagon is drawn.
+fn slack_for(event: PointerEvent) -> F64 { 16.0 * span / event.width }
+
 fn percent(radii: F64) -> F64 { 100.0 * radii / span }
 
 pub view Tabletop() {
@@ -21,7 +24,11 @@ pub view Tabletop() {
     class="tabletop"
     class.won={play.is_celebrating}
     class.moving={motion.current is not none}
-    on.pointerdown={if event.button == 0 { play.take_hold(event.id, point_under(event)) }}
+    on.pointerdown={
+      if event.button == 0 {
+        play.take_hold(event.id, point_under(event), slack_for(event))
+      }
+    }
     on.pointermove={play.drag(event.id, point_under(event))}
     on.pointerup={play.let_go(event.id)}
     on.pointercancel={play.drop_paper(event.id)}

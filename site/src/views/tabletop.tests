@@ -156,6 +156,9 @@ test "on any screen, a handle takes each tap that a button would, and a nudge is
   set_time_limit(120s)
   (width, height) = each((320, 568), (800, 1100), (1600, 1200))
   tab = open_touch_screen(width, height)
+
+  // These pinches would win the first puzzle, and a win scrolls a small screen.
+  tab.click("Puzzle 2")
   for corner in 0..6 {
     tap_handle(tab, corner, polar(25.0, 120.0 * F64(corner)))
     expect text_of(tab, "#moves") == "{corner}"
