@@ -125,6 +125,13 @@ test "the page fits a small phone, a tablet and a laptop" {
   expect buttons.y + buttons.height <= 720.0
 }
 
+test "the Hint button is whole on the narrowest phone" {
+  tab = open_tab("/")
+  tab.resize(320, 568)
+  hint = tab.bounding_box("Hint")
+  expect hint.x + hint.width <= 320.0
+}
+
 test "nothing that's pressed at random breaks the page" {
   set_time_limit(120s)
   tab = open_tab("/")
