@@ -1,4 +1,4 @@
-import test_tabs { css, open_tab, wait }
+import test_tabs { BrowserTab, css, open_blank_tab, open_tab, wait }
 import ./helpers { face_in, ladybugs_in, leaves_in, play_out, text_of }
 
 with test_tabs
@@ -130,6 +130,40 @@ test "the Hint button is whole on the narrowest phone" {
   tab.resize(320, 568)
   hint = tab.bounding_box("Hint")
   expect hint.x + hint.width <= 320.0
+}
+
+// The page clips whatever sticks out, so each part has to be measured.
+fn expect_nothing_cut_off(tab: BrowserTab) {
+  page = tab.bounding_box(css(".page"))
+  for box in tab.bounding_boxes(css("button, h1, h2, p, li, dt, dd, .handle, #underside, #map")) {
+    expect page.x <= box.x and box.x + box.width <= page.x + page.width
+  }
+
+  expect not tab.overflows_horizontally(css(".masthead, .moves, .scoreboard, button, dialog"))
+}
+
+// These are the narrowest widths of the three layouts, and some common phones.
+test "nothing is cut off at any width, in play, after a win or in a dialog" {
+  set_time_limit(120s)
+  tab = open_blank_tab()
+  if each(false, true) { tab.add_touch_screen() }
+  tab.set_reduced_motion(true)
+  tab.visit("/")
+  for width in [320, 340, 360, 390, 736, 1152] {
+    tab.resize(width, 720)
+    tab.click("Puzzle 12")
+    expect_nothing_cut_off(tab)
+    for sheet in ["How to play", "Fold your own"] {
+      tab.click(sheet)
+      expect_nothing_cut_off(tab)
+      tab.click("Close")
+    }
+
+    tab.click("Puzzle 1")
+    play_out(tab, "AV")
+    expect_nothing_cut_off(tab)
+    tab.click("Play again")
+  }
 }
 
 test "nothing that's pressed at random breaks the page" {
