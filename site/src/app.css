@@ -29,6 +29,11 @@
   .guides > :global(.map) { order: 3 }
 }
 
+/* The narrowest phones have no room for the icons on the rows of buttons. */
+@media (width < 23rem) {
+  .table :global(button svg) { display: none }
+}
+
 @media print {
   .page:has(:global(.printout)) > :is(header, main) { display: none }
 }

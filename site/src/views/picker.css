@@ -24,3 +24,7 @@ button:hover .tile { filter: brightness(1.2) }
   .picker button { flex: 0 1 2.1rem; min-width: 0; font-size: 0.55rem }
   .tile { width: 100%; height: auto; aspect-ratio: 0.89; font-size: 0.8rem }
 }
+
+@media (width < 23rem) {
+  .picker button { font-size: 0.48rem }
+}
