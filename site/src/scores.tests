@@ -91,3 +91,9 @@ test "a better try replaces the best score, and moves that were undone don't cou
   play_out(tab, "AV")
   expect text_of(tab, "#best") == "2" and stars_at(tab, "#stars-1") == 3
 }
+
+// A high-contrast theme paints all text in one color.
+test "a puzzle that's unsolved doesn't show three filled stars" {
+  tab = open_tab("/")
+  expect text_of(tab, "#stars-1") == "☆☆☆"
+}
