@@ -166,6 +166,28 @@ test "nothing is cut off at any width, in play, after a win or in a dialog" {
   }
 }
 
+// A high-contrast theme drops backgrounds and the text's colors, and leaves only the text itself.
+test "every score and every pinch can be told from its text alone" {
+  tab = open_blank_tab()
+  tab.store(:local, "scores", `{"best":{"First Fold":2,"The Other Way Round":8,"Leaf by Leaf":15}}`)
+  tab.visit("/")
+  expect tab.texts(css(".picker .stars"))[..4] == ["★★★", "★★☆", "☆☆☆", "★☆☆"]
+
+  // Between them, these two positions have a handle, a button and a ride for each pinch.
+  tab.click("Puzzle 1")
+  for (pinch, mark) in [("up", "▲"), ("down", "▼")] {
+    for place in [".tabletop", ".moves", "#forecast"] {
+      texts = tab.texts(css("{place} .pinch-{pinch}"))
+      expect not texts.is_empty() and texts.all(text => text.starts_with(mark))
+    }
+
+    tab.click("Pinch {pinch}")
+    wait(2s)
+  }
+
+  expect text_of(tab, "#award") == "★★★"
+}
+
 test "nothing that's pressed at random breaks the page" {
   set_time_limit(120s)
   tab = open_tab("/")
