@@ -45,8 +45,13 @@ button.gold:hover { background: #ffe49b }
 .kind-plum { --shell: #d25fe8; --leaf: #ad68cf; --vein: #4c1a68; --spot: 4.8 }
 
 /* The two pinches each have a color and a triangle, wherever they're shown. */
-.pinch-up { --pinch: #ffd66b; --mark: polygon(50% 5%, 100% 90%, 0 90%) }
-.pinch-down { --pinch: #8fe3f5; --mark: polygon(0 10%, 100% 10%, 50% 95%) }
-.mark { display: inline-block; width: 0.9em; height: 0.9em; background: var(--pinch); clip-path: var(--mark) }
+.pinch-up { --pinch: #ffd66b }
+.pinch-down { --pinch: #8fe3f5 }
+.mark { color: var(--pinch); font: 1.1em/1 Arial, sans-serif }
+
+/* A high-contrast theme may be white, and these two are drawn in pale lines. */
+@media (forced-colors: active) {
+  #map, #strip { forced-color-adjust: none; border-radius: var(--radius); background: #10241c; color: white }
+}
 
 @page { size: landscape; margin: 10mm }

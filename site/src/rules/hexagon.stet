@@ -14,6 +14,10 @@ pub type Place = Int where 0 <= it < 6
 pub type Pinch = up | down
 pub Pinch is Json
 
+pub fn Pinch.mark(self) -> Str {
+  if self == :up { "▲" } else { "▼" }
+}
+
 pub fn Pinch.raises(self, corner: Int) -> Bool { (corner % 2 == 0) == (self == :up) }
 
 // The pat on the other side of the ridge from this one. The pinch folds the two back to back.

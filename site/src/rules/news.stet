@@ -73,8 +73,7 @@ pub fn report(before: Game, after: Game) -> Text {
 
 pub fn advice(move: Move, moves_left: Int) -> Text {
   step = match move {
-    :pinch(:up) => "Pinch a ▲ corner."
-    :pinch(:down) => "Pinch a ▼ corner."
+    :pinch(pinch) => "Pinch a {pinch.mark()} corner."
     :turn_over => "Turn it over."
   }
 

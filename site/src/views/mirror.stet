@@ -39,7 +39,7 @@ pub view Mirror() {
       if @pinches.is_empty() { <p>"No pinch would carry anyone just now."</p> }
       for pinch in @pinches {
         <p class="pinch-{pinch.name}">
-          <span class="mark" role="img" aria-label="Pinch {pinch.name}"></span>
+          <span class="mark" role="img" aria-label="Pinch {pinch.name}">{pinch.mark()}</span>
           " carries {names(rides(play.game, pinch).map(ride => ride.ladybug))} across."
         </p>
       }

@@ -5,13 +5,13 @@ with test_tabs
 
 test "the mirror shows who a pinch would carry, and over which crease" {
   tab = open_tab("/")
-  expect text_of(tab, "#forecast p") == "carries Sunny across."
+  expect text_of(tab, "#forecast p") == "▲ carries Sunny across."
   expect tab.attribute(css("#forecast .mark"), "aria-label") == "Pinch up"
   expect tab.attribute(css("[data-ride=sunny]"), "transform") == "rotate(0) scale(1 1)"
 
   // Now Skye is on pat 5, and her leaf is on pat 4.
   play_out(tab, "A")
-  expect text_of(tab, "#forecast p") == "carries Skye across."
+  expect text_of(tab, "#forecast p") == "▼ carries Skye across."
   expect tab.attribute(css("[data-ride=skye]"), "transform") == "rotate(300) scale(-1 1)"
 }
 
@@ -28,7 +28,7 @@ test "a pinch that carries two ladybugs has an arrow for each, and both are name
   tab = open_tab("/")
   tab.click("Puzzle 2")
   play_out(tab, "A")
-  expect text_of(tab, "#forecast p") == "carries Ruby and Sunny across."
+  expect text_of(tab, "#forecast p") == "▼ carries Ruby and Sunny across."
   expect tab.count(css("[data-ride]")) == 2
   expect tab.attribute(css("[data-ride=ruby]"), "transform") == "rotate(60) scale(1 1)"
   expect tab.attribute(css("[data-ride=sunny]"), "transform") == "rotate(300) scale(-1 1)"
@@ -43,8 +43,8 @@ test "when both pinches would carry someone, each has its own arrow and its own 
   tab = open_tab("/")
   tab.click("Puzzle 4")
   play_out(tab, "TV")
-  expect text_of(tab, "#forecast .pinch-up") == "carries Skye across."
-  expect text_of(tab, "#forecast .pinch-down") == "carries Sunny across."
+  expect text_of(tab, "#forecast .pinch-up") == "▲ carries Skye across."
+  expect text_of(tab, "#forecast .pinch-down") == "▼ carries Sunny across."
   expect tab.attribute(css(".pinch-up[data-ride=skye]"), "transform") == "rotate(120) scale(1 1)"
   expect tab.attribute(css(".pinch-down[data-ride=sunny]"), "transform") == "rotate(60) scale(-1 1)"
 }

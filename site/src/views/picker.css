@@ -16,7 +16,7 @@
 button:hover .tile { filter: brightness(1.2) }
 [aria-current="true"] .tile { background: var(--gold); color: #14261c }
 
-.stars { color: #ffffff2e; line-height: 1; white-space: nowrap }
+.stars { color: #ffffff55; line-height: 1; white-space: nowrap }
 .earned { color: var(--gold) }
 
 @media (width < 46rem) {

@@ -11,6 +11,10 @@
 #stranded { color: #ffb3a3 }
 .hinted { box-shadow: 0 0 0 2px var(--gold), 0 0 1.2rem var(--gold) }
 
+@media (forced-colors: active) {
+  .moves .hinted { border: 3px dashed }
+}
+
 @media (width < 46rem) {
   #status { font-size: 1rem }
   .moves b { gap: 0.3rem; font-size: 0.9rem }

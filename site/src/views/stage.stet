@@ -43,7 +43,7 @@ view PinchButton(pinch: Pinch) {
     disabled={@opens is none}
     on.click={play.make(:pinch(pinch))}
   >
-    <b><span class="mark"></span>"Pinch"</b>
+    <b><span class="mark">{pinch.mark()}</span>"Pinch"</b>
     <small id="opens-{pinch.name}">
       match @opens {
         some(face) if play.game.chart.has_found(face) => "Opens {face.title}"

@@ -52,7 +52,7 @@ pub view Tabletop() {
         style.top="{50.0 + percent(corner.y)}%"
         style.width="{percent(2.0 * handle_radius)}%"
       >
-        <span class="knob"><span class="mark"></span></span>
+        <span class="knob mark" aria-hidden="true">{handle.pinch.mark()}</span>
       </div>
     }
   </div>
