@@ -88,3 +88,20 @@ test "on a map of seven faces, each link joins its two faces, and the marks show
   expect tab.attribute(css("#map .top"), "data-station") == game.top_face(hexagon).name
   expect tab.attribute(css("#map .bottom"), "data-station") == game.bottom_face(hexagon).name
 }
+
+// Around each ladybug that's on a leaf, enough of the leaf shows to tell whose it is.
+fn expect_leaves_to_show(tab: BrowserTab, drawing: Str) {
+  leaves = tab.bounding_boxes(css("{drawing} .leaf:has(~ g .ladybug)"))
+  bodies = tab.bounding_boxes(css("{drawing} .leaf + .hole + g .edge"))
+  expect bodies.size == leaves.size
+  for i, leaf in leaves {
+    expect bodies[i].width.hypot(bodies[i].height) < 0.7 * leaf.width.hypot(leaf.height)
+  }
+}
+
+test "on the map, Sunny doesn't hide the leaf that she has stepped onto" {
+  tab = open_tab("/")
+  tab.set_reduced_motion(true)
+  play_out(tab, "A")
+  expect_leaves_to_show(tab, "[data-station=clover]")
+}
