@@ -105,3 +105,22 @@ test "on the map, Sunny doesn't hide the leaf that she has stepped onto" {
   play_out(tab, "A")
   expect_leaves_to_show(tab, "[data-station=clover]")
 }
+
+// By the end of this solution, every kind of leaf has a ladybug on it.
+test "no drawing lets a ladybug hide a leaf of any kind" {
+  set_time_limit(120s)
+  tab = open_tab("/")
+  tab.set_reduced_motion(true)
+  tab.click("Puzzle 12")
+  for letter in "aatvtvavaavvavvavv".chars { tab.press("{letter}") }
+  expect_leaves_to_show(tab, "#underside")
+  tab.press("v")
+  for kind in ["ruby", "sunny", "skye", "plum"] {
+    expect tab.count(css("#map .leaf.kind-{kind}:has(~ g .ladybug)")) > 0
+  }
+
+  for drawing in ["#top", "#strip", "#map"] { expect_leaves_to_show(tab, drawing) }
+  tab.click("Puzzle 11")
+  tab.click("Fold your own")
+  expect_leaves_to_show(tab, "#sheet")
+}
