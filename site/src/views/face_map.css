@@ -21,4 +21,7 @@ text { text-anchor: middle; text-rendering: geometricPrecision }
 .miniature :global(.hole) { display: none }
 .miniature :global(.ladybug) { scale: 1.35 }
 
+/* One that's on a leaf would then hide it. */
+.miniature :global(.leaf ~ g .ladybug) { scale: 0.9 }
+
 @keyframes unfold { from { scale: 0.5; rotate: -60deg; opacity: 0 } }
