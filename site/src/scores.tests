@@ -97,3 +97,23 @@ test "a puzzle that's unsolved doesn't show three filled stars" {
   tab = open_tab("/")
   expect text_of(tab, "#stars-1") == "☆☆☆"
 }
+
+// Opens the page with every puzzle solved but these.
+fn open_with_unsolved(indexes: [Int]) -> BrowserTab {
+  var best = Map<Text, Int>()
+  for index, puzzle in puzzles {
+    if not indexes.has(index) { best[puzzle.title] = puzzle.par }
+  }
+
+  tab = open_blank_tab()
+  tab.set_frame_rate(2)
+  tab.store(:local, "scores", json.encode(Scores { best }))
+  tab.visit("/")
+  tab
+}
+
+test "a player who leaves the first puzzle until last is told that they've solved them all" {
+  tab = open_with_unsolved([0])
+  play_out(tab, "AV")
+  expect text_of(tab, "#verdict small") == "It can’t be done in fewer. That’s every puzzle solved."
+}
