@@ -1,5 +1,6 @@
-import test_tabs { BrowserTab, css, open_blank_tab, open_tab }
-import ./helpers { face_in, play_out, text_of }
+import test_tabs { BrowserTab, css, open_blank_tab, open_tab, wait }
+import ./helpers { face_in, letter_for, play_out, text_of }
+import ./rules/solver { solve }
 
 with test_tabs
 
@@ -116,4 +117,16 @@ test "a player who leaves the first puzzle until last is told that they've solve
   tab = open_with_unsolved([0])
   play_out(tab, "AV")
   expect text_of(tab, "#verdict small") == "It can’t be done in fewer. That’s every puzzle solved."
+}
+
+test "each puzzle's win says that every puzzle is solved just when none is left" {
+  set_time_limit(120s)
+  (index, is_last) = (each(0..puzzles.size), each(true, false))
+  tab = open_with_unsolved(if is_last { [index] } else { [index, (index + 5) % puzzles.size] })
+  tab.click("Puzzle {index + 1}")
+  moves = solve(puzzles[index].start(), puzzles[index].leaves) else panic("it has no solution")
+  for move in moves { tab.press(letter_for(move).lower_ascii()) }
+  wait(2s)
+  expect tab.count(css("#verdict")) == 1
+  expect tab.has_text(css("#verdict"), "every puzzle solved") == is_last
 }
