@@ -21,7 +21,7 @@ pub view Victory() {
       <b>"Gathered in {@moves.with_noun("move", "moves")}!"</b>
       <small>
         if @moves > @par { "It can be done in {@par}." } else { "It can’t be done in fewer." }
-        if @next is none { " That’s every puzzle solved." }
+        if scores.first_unsolved() is none { " That’s every puzzle solved." }
       </small>
     </p>
     <div class="row">
