@@ -34,7 +34,8 @@ pub fn handles(hexagon: Hexagon) -> List<Handle> {
     .filter(handle => hexagon.flexed(handle.pinch) is not none)
 }
 
-// `sweep` is the drag that would make the whole move, and a press that stays within `slack` is a tap.
+// `sweep` is the drag that would make the whole move, and a press that stays within `slack` is a
+// tap.
 pub type Grip {
   pub readonly move: Move,
   pub readonly progress: F64 = 0.0,

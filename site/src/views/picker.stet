@@ -26,6 +26,10 @@ pub view Picker() {
 
 pub view Stars(earned: Int, ...span) {
   <span class="stars" role="img" aria-label="{earned} of 3 stars" ...>
-    for star in 0..3 { <span class.earned={star < earned}>if star < earned { "★" } else { "☆" }</span> }
+    for star in 0..3 {
+      <span class.earned={star < earned}>
+        if star < earned { "★" } else { "☆" }
+      </span>
+    }
   </span>
 }
