@@ -36,6 +36,7 @@ spec fn position_after(count: Int, turns: [Turn], latest: Position) -> Position 
 
 pub fn Game.new(puzzle: Puzzle) -> Game {
   claim result.puzzle == puzzle and result.turns.is_empty()
+  claim every face: Face { result.chart.has_found(face) == (face is :daisy | :clover) }
 
   Game {
     puzzle,

@@ -115,6 +115,11 @@ pub fn Hexagon.flexed(self, pinch: Pinch) -> Hexagon? {
     == every place in 0..6 { pinch.raises(place) or @pats[place] is :pocket(_, _) }
   claim if result is some(after) { after.triangle_count == @triangle_count }
 
+  // Each panel of the top goes underneath, without changing its place.
+  claim if result is some(after) {
+    every place in 0..6 { after.pats[place].bottom() == @pats[place].top() }
+  }
+
   if pinch == :down { return @flexed_at_odd_corners() }
   (try @rotated_left().flexed_at_odd_corners()).rotated_right()
 }
