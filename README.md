@@ -21,7 +21,7 @@ It's written in Stet, whose pages are experimental. It has been tried only in Ch
     stet prove          # proves the claims
     stet release        # writes the site to site/dist
 
-## An open question about the brief
+## Open questions about the brief
 
 A pinch flex only ever presses a face against itself. So a ladybug that kept to one side of the
 paper could never reach another face, and there would be no puzzle. Here she sits in a hole in her
@@ -33,6 +33,12 @@ Where the brief is silent, a ladybug takes at most one step in a flex, and only 
 the flex has just brought together. Ladybugs may share a triangle. They count as gathered when their
 face is on top.
 
+So in seven puzzles a ladybug starts out folded against a leaf of hers, inside a pat, and stays put.
+If she should cross at once, those puzzles need new starts and pars.
+
+A win doesn't end the game. The keys and handles still make moves, though the score is already saved.
+Restart asks nothing, and Undo can't take it back.
+
 ## The rules that it keeps
 
 A game's strip is always its puzzle's, and its position is always where its counted moves lead from
@@ -42,14 +48,14 @@ rules below hold all through any game, whatever is pressed.
 | Rule | Proved | Only tested |
 |-|-|-|
 | Every triangle keeps its place along the strip. | Following the paper round the hexagon meets every triangle of the game's strip once, in order. No move, Undo or Restart changes the faces on a triangle. | That no crease tears, that the paper never passes through itself, and that each side always shows one whole face. |
-| Only flexes that the layers allow are offered. | A pinch works just when the pat before each of its three ridges has a pocket, and just then are those ridges listed as handles. Any other pinch leaves the game as it was, and a press can't take hold of it. | That this is where paper would open, against a model that sees only stacks and creases. That the buttons and the drawn handles agree. |
+| Only flexes that the layers allow are offered. | A pinch works just when the pat before each of its three ridges has a pocket, and just then are those ridges listed as handles. It sends each top panel underneath, in the same place. Any other pinch leaves the game as it was, and a press can't take hold of it. | That this is where paper would open, against a model that sees only stacks and creases. That the buttons and the drawn handles agree. |
 | A ladybug transfers only between panels that touch. | She moves only onto a leaf of hers that her triangle then touches, and never when the paper is turned over. She always moves when a pinch presses her against one, and none is ever lost. The mirror's list of rides has every such step, and each ride on it comes true. | That the arrows are drawn from that list, and that the status line names just those who crossed. |
-| The printed strip has the model's face order. | Each cell of the printout, front and back, is given the face that the model has on that panel. The tab carries the one panel that it's glued over. | The cells' shapes, and the drawing of their faces, leaves and ladybugs. A test folds each puzzle's printout by its own steps, and gets the hexagon on screen, layer for layer. Nobody has yet folded one from real paper. |
+| The printed strip has the model's face order. | Each cell of the printout, front and back, is given the face that the model has on that panel. The tab carries the one panel that it's glued over. | Which side of the tab has that panel, the cells' shapes, and the drawing of their faces, leaves and ladybugs. A test folds each puzzle's printout by its own steps, and gets the hexagon on screen, layer for layer. Nobody has yet folded one from real paper. |
 | Undo and Restart go back. | Undo takes back just the last move, and Restart takes back all. Neither changes the map. | That the buttons and keys act on the puzzle that's showing. |
 | A score is earned. | A game is won just when every ladybug's triangle is on top of its pat. The function that saves scores is only ever given a game that's won. | That it saves the lowest count of moves, and the stars that this earns. |
 | A reload loses nothing. | Whatever is read back, the game that's made from it keeps the first three rules. | That every change is saved, and comes back as it was, in this tab or another. |
 | Hints and dead ends are right. | The moves that the solver gives are all allowed, and gather the ladybugs. | That no way is shorter, that a dead end has no way at all, and each par. That the page shows the solver's answer. |
-| The map grows as faces are found. | A move adds its new top and bottom faces to those found, and no others. | Reading those two faces off the paper, the links, and the small faces. |
+| The map grows as faces are found. | A new map has just Daisy and Clover. A move adds its new top and bottom faces to those found, and no others. | Reading those two faces off the paper, the links, and the small faces. |
 
 The proofs stop at the drawing, and say nothing about a call that panics. They take a puzzle's start
 as given: which face each panel gets, and where its ladybugs begin, are only tested. So are the
@@ -65,6 +71,9 @@ This is how far the tests go:
   faces, and at each step of a best solution, the hexagon, mirror, arrows and buttons. The unfolded
   strip is read cell by cell for three puzzles. These tests read elements and where they're put, and
   not pixels, so a wrong color or shape would get past them.
+- **Phones and themes:** that nothing is cut off from 320 pixels up, that a tap may slip, that no
+  ladybug hides a leaf, and that stars and pinches can be told apart without color. No test turns on
+  a high-contrast theme.
 - **After each event in a page test,** three `tested claim`s in play.stet check that each puzzle has
   its own game, that a hint is the solver's next move, and that moving paper is making an allowed
   move to or from the game's position.
