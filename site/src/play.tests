@@ -1,6 +1,6 @@
 import random
 import test_tabs { BrowserTab, css, open_tab, wait }
-import ./helpers { artwork_for, artwork_in, letter_for, play_out, text_of }
+import ./helpers { artwork_for, artwork_in, face_in, letter_for, play_out, text_of }
 import ./rules/ladybugs { every_move }
 
 with test_tabs
@@ -91,6 +91,86 @@ test "a reload carries on with the same puzzle, its moves and its map" {
   expect text_of(tab, "#status") == "Rose is on top."
   tab.click("Undo")
   expect text_of(tab, "#status") == "Back one move. Daisy is on top."
+}
+
+test "Undo takes back a Restart, even after another one, another puzzle and a reload" {
+  tab = open_tab("/")
+  tab.set_frame_rate(2)
+  tab.click("Puzzle 12")
+  play_out(tab, "AATVTVAVAAVVAVVAVV")
+  tab.click("Restart")
+  expect text_of(tab, "#moves") == "0" and face_in(tab, "#top") == :daisy
+  expect tab.is_enabled("Undo")
+  tab.press("shift+r")
+  tab.click("Puzzle 1")
+  expect tab.is_disabled("Undo")
+  tab.click("Puzzle 12")
+  tab.reload()
+  expect text_of(tab, "#status") == "Back at the start. Undo will bring back 18 moves."
+  tab.click("Undo")
+  expect text_of(tab, "#moves") == "18" and face_in(tab, "#top") == :clover
+  expect text_of(tab, "#found") == "5 of 7 faces found"
+  expect text_of(tab, "#status") == "Brought back 18 moves. Clover is on top."
+  play_out(tab, "V")
+  expect text_of(tab, "#verdict b") == "Gathered in 19 moves!" and text_of(tab, "#award") == "★★★"
+}
+
+test "a move after a Restart ends the offer to take it back" {
+  tab = open_tab("/")
+  tab.click("Puzzle 3")
+  play_out(tab, "AVV")
+  tab.click("Restart")
+  play_out(tab, "A")
+  tab.click("Undo")
+  expect text_of(tab, "#moves") == "0" and tab.is_disabled("Undo")
+  tab.press("z")
+  expect text_of(tab, "#moves") == "0"
+  expect text_of(tab, "#status") == "Back one move. Daisy is on top."
+}
+
+test "once a Restart is taken back, Undo goes one move at a time" {
+  tab = open_tab("/")
+  tab.click("Puzzle 3")
+  play_out(tab, "AVV")
+  tab.click("Restart")
+  for moves in [3, 2, 1, 0] {
+    tab.click("Undo")
+    expect text_of(tab, "#moves") == "{moves}"
+  }
+
+  expect tab.is_disabled("Undo")
+}
+
+test "Undo takes back Play again, and the best score stays" {
+  tab = open_tab("/")
+  tab.click("Puzzle 2")
+  play_out(tab, "AVAT")
+  for (button, moves) in [("Play again", 0), ("Undo", 4)] {
+    expect text_of(tab, "#best") == "4"
+    tab.click(button)
+    expect text_of(tab, "#moves") == "{moves}"
+  }
+
+  expect text_of(tab, "#verdict b") == "Gathered in 4 moves!" and text_of(tab, "#best") == "4"
+}
+
+test "a hint and a pinch that won't open leave the offer standing" {
+  tab = open_tab("/")
+  play_out(tab, "T")
+  for key in ["shift+r", "v", "h"] { tab.press(key) }
+  expect text_of(tab, "#status")
+    == "Pinch a ▲ corner. You can finish in 2 moves. Undo will bring back 1 move."
+}
+
+test "a Restart at no moves keeps the hint, and the puzzle that the page opens at" {
+  tab = open_tab("/")
+  play_out(tab, "T")
+  tab.click("Puzzle 3")
+  tab.click("Hint")
+  tab.press("shift+r")
+  expect tab.count(css(".hinted")) == 1
+  tab.reload()
+  expect text_of(tab, "#title") == "First Fold"
 }
 
 type Step = make(Move) | undo | restart | next_puzzle | reload | switch_tabs
