@@ -217,6 +217,13 @@ test "no move or found face is lost, whenever the player reloads or changes tabs
 fn expect_showing(tab: BrowserTab, index: Int, game: Game) {
   tab.click("Puzzle {index + 1}")
   expect text_of(tab, "#moves") == "{game.move_count()}"
+
+  // Undo is offered just when it would do something, and says so if that's to bring moves back.
+  var undone = copy game
+  undone.undo()
+  expect tab.is_enabled("Undo") == (undone != game)
+  expect tab.has_text(css("#status"), "Undo will bring back")
+    == (undone.move_count() > game.move_count())
   expect tab.count(css("#map .walked")) == game.chart.links().count(link => link.is_walked)
   for place, pat in game.position.hexagon.pats {
     expect artwork_in(tab, "#top [data-place='{place}']")

@@ -132,6 +132,24 @@ pub fn Game.restart(edit self) {
   @turns.clear()
 }
 
+// However often Restart is pressed, one Undo leaves the game and its map exactly as they were.
+pub proof fn restart_loses_nothing(game: Game) {
+  claim identical(restarted(restarted(game)), restarted(game))
+  claim if game.move_count() > 0 { identical(undone(restarted(game)), game) }
+}
+
+fn restarted(game: Game) -> Game {
+  var after = copy game
+  after.restart()
+  after
+}
+
+fn undone(game: Game) -> Game {
+  var after = copy game
+  after.undo()
+  after
+}
+
 // All through any game, each ladybug that the puzzle began with is still there.
 pub proof fn no_ladybug_is_lost(game: Game, count: Int) {
   require 0 <= count <= game.turns.size

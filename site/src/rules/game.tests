@@ -20,20 +20,23 @@ test "a game is always where its kept moves lead, and resumes just as it was" (
   steps: List<Step>,
 ) {
   puzzle = puzzles[Int(choice) % puzzles.size]
-  var game = Game(puzzle), kept = List<Move>()
+  var game = Game(puzzle), kept = List<Move>(), offered = List<Move>()
   for step in steps {
     match step {
       :play(move) => {
         game.play(move)
-        if replay(puzzle, kept + [move]) is not none { kept.push(move) }
+        if replay(puzzle, kept + [move]) is not none {
+          kept.push(move)
+          offered.clear()
+        }
       }
       :undo => {
         game.undo()
-        _ = kept.pop()
+        if offered.is_empty() { _ = kept.pop() } else { kept = replace(edit offered, []) }
       }
       :restart => {
         game.restart()
-        kept.clear()
+        if not kept.is_empty() { offered = replace(edit kept, []) }
       }
     }
 
