@@ -11,6 +11,9 @@ There are twelve puzzles, with from three to seven faces, and each can be printe
   shows who would go, and the map shows the faces found so far.
 - **Par** is the fewest moves possible, and earns three stars. Up to twice par earns two. Undo and
   hints are free.
+- **Restart** and "Play again" ask nothing, but Undo takes them back, with all their moves at once.
+  The status line offers that until the next move in that puzzle, through reloads, other tabs and
+  other puzzles. A Restart at no moves changes nothing.
 - **The browser keeps** each puzzle's best score, moves and map, and its tabs share them. The page
   opens at the puzzle that was last played, or if that was won, at the first that's unsolved.
 
@@ -37,7 +40,6 @@ So in seven puzzles a ladybug starts out folded against a leaf of hers, inside a
 If she should cross at once, those puzzles need new starts and pars.
 
 A win doesn't end the game. The keys and handles still make moves, though the score is already saved.
-Restart asks nothing, and Undo can't take it back.
 
 ## The rules that it keeps
 

@@ -15,13 +15,14 @@ fn greeting(opened: Game) -> Text {
     return "{opened.top_face(opened.position.hexagon).title} is on top."
   }
 
+  if opened.set_aside is not none { return "Back at the start." }
   "Tap a glowing corner to pinch, or push it toward the center."
 }
 
 // Every puzzle has its own game, so looking at another one loses nothing.
 var games = puzzles.map(puzzle => saves.load(puzzle))
 pub var puzzle_index = saves.unfinished() else scores.first_unsolved() else 0
-pub var status = greeting(@games[@puzzle_index])
+var message = greeting(@games[@puzzle_index])
 
 pub var hinted: Move? = none
 
@@ -31,6 +32,13 @@ var hand: (Int, Grip)? = none
 pub live game = @games[@puzzle_index]
 pub live top_face = @game.top_face(@game.position.hexagon)
 pub live bottom_face = @game.bottom_face(@game.position.hexagon)
+
+// The offer to take back a Restart stands whatever else is said, such as a hint.
+pub live status = match @game.set_aside {
+  some(attempt) =>
+    "{@message} Undo will bring back {attempt.turns.size.with_noun("move", "moves")}."
+  none => @message
+}
 
 live solution = solve(@game.position, @game.puzzle.leaves)
 pub live is_stranded = @solution is none
@@ -53,7 +61,7 @@ tested claim if motion.current is some(moving) {
 // Every change to the game ends with this, since a hint or a drag only suits the position it began
 // in.
 fn announce(news: Str) {
-  @status = news
+  @message = news
   @hinted = none
   @hand = none
 }
@@ -75,6 +83,10 @@ pub fn make(move: Move, progress: F64 = 0.0) {
 }
 
 pub fn undo() {
+  if @game.set_aside is none { undo_move() } else { undo_restart() }
+}
+
+fn undo_move() {
   turn = copy @game.turns.last() else return
   finished = Motion { from: turn.from, to: @game.position, move: turn.move, progress: 1.0 }
   @games[@puzzle_index].undo()
@@ -83,7 +95,17 @@ pub fn undo() {
   motion.glide(finished, 0.0)
 }
 
+fn undo_restart() {
+  @games[@puzzle_index].undo()
+  saves.save(@game)
+  announce(
+    "Brought back {@game.move_count().with_noun("move", "moves")}. {@top_face.title} is on top."
+  )
+  motion.hold(none)
+}
+
 pub fn restart() {
+  if @game.move_count() == 0 { return }
   @games[@puzzle_index].restart()
   saves.save(@game)
   open_puzzle(@puzzle_index)
@@ -107,7 +129,7 @@ pub fn hint() {
   moves = @solution else return
   move = moves.first() else return
   @hinted = move
-  @status = advice(move, moves.size)
+  @message = advice(move, moves.size)
 }
 
 pub fn take_hold(pointer: Int, point: Point, slack: F64) {

@@ -10,24 +10,38 @@ import ./strip { Face, Strip }
 // A move, and the position that it was made from.
 pub data Turn { from: Position, move: Move }
 
+// A game's turns, and where they led.
+pub data Attempt { turns: List<Turn>, position: Position }
+
+// `set_aside` is what Restart took back, which Undo can bring back until the next move.
 pub type Game {
   pub readonly puzzle: Puzzle,
   pub readonly strip: Strip,
   pub readonly position: Position,
   pub readonly chart: Chart,
   pub readonly turns: List<Turn>,
+  pub readonly set_aside: Attempt?,
 }
   // The strip is the puzzle's own, which is the one that gets printed, and it never changes.
   claim @strip == @puzzle.strip()
   claim every method { @puzzle == old @puzzle and @strip == old @strip }
-  // The hexagon is folded from the whole strip.
-  claim @position.hexagon.triangle_count == @strip.triangles.size
-  claim every turn in @turns { turn.from.hexagon.triangle_count == @strip.triangles.size }
-  // The position is where the counted moves lead from the puzzle's start, and each was allowed.
-  claim position_after(0, @turns, @position) == @puzzle.start()
-  claim every i, turn in @turns {
-    turn.from.after(turn.move, @puzzle.leaves) == some(position_after(i + 1, @turns, @position))
+  claim keeps_the_rules(@turns, @position, @puzzle, @strip)
+  claim if @set_aside is some(attempt) {
+    @turns.is_empty()
+      and not attempt.turns.is_empty()
+      and keeps_the_rules(attempt.turns, attempt.position, @puzzle, @strip)
   }
+
+// The hexagon is always folded from the whole strip. The position is where the turns lead from the
+// puzzle's start, and each was allowed.
+spec fn keeps_the_rules(turns: [Turn], position: Position, puzzle: Puzzle, strip: Strip) -> Bool {
+  position.hexagon.triangle_count == strip.triangles.size
+    and (every turn in turns { turn.from.hexagon.triangle_count == strip.triangles.size })
+    and position_after(0, turns, position) == puzzle.start()
+    and every i, turn in turns {
+      turn.from.after(turn.move, puzzle.leaves) == some(position_after(i + 1, turns, position))
+    }
+}
 
 // Where things stood when this many of the turns had been taken.
 spec fn position_after(count: Int, turns: [Turn], latest: Position) -> Position {
@@ -35,7 +49,7 @@ spec fn position_after(count: Int, turns: [Turn], latest: Position) -> Position 
 }
 
 pub fn Game.new(puzzle: Puzzle) -> Game {
-  claim result.puzzle == puzzle and result.turns.is_empty()
+  claim result.puzzle == puzzle and result.turns.is_empty() and result.set_aside is none
   claim every face: Face { result.chart.has_found(face) == (face is :daisy | :clover) }
 
   Game {
@@ -44,15 +58,25 @@ pub fn Game.new(puzzle: Puzzle) -> Game {
     position: puzzle.start(),
     chart: Chart(puzzle.design),
     turns: [],
+    set_aside: none,
   }
 }
 
 // What's saved of a game. It has no positions, so nothing that's read back can break the rules.
-pub data Progress { moves: List<Move> = [], walked: List<(Face, Face)> = [] }
+pub data Progress {
+  moves: List<Move> = [],
+  walked: List<(Face, Face)> = [],
+  set_aside: List<Move> = [],
+}
+
 pub Progress is Json
 
 pub fn Game.progress(self) -> Progress {
-  Progress { moves: @turns.map(turn => turn.move), walked: @chart.walked }
+  Progress {
+    moves: @turns.map(turn => turn.move),
+    walked: @chart.walked,
+    set_aside: @set_aside.map(attempt => attempt.turns.map(turn => turn.move)) else [],
+  }
 }
 
 pub fn Game.resume(puzzle: Puzzle, progress: Progress) -> Game {
@@ -61,11 +85,15 @@ pub fn Game.resume(puzzle: Puzzle, progress: Progress) -> Game {
   var chart = Chart(puzzle.design)
   for (top, bottom) in progress.walked { chart.visit(top, bottom) }
   var game = Game { ..Game(puzzle), chart }
+  for move in progress.set_aside { game.play(move) }
+  game.restart()
   for move in progress.moves { game.play(move) }
   game
 }
 
 pub fn Game.move_count(self) -> Int { @turns.size }
+
+pub fn Game.can_undo(self) -> Bool { not @turns.is_empty() or @set_aside is not none }
 
 pub fn Game.is_won(self) -> Bool {
   claim result == every perch in @position.perches {
@@ -91,8 +119,9 @@ pub fn Game.opens(self, pinch: Pinch) -> Face? {
 
 pub fn Game.play(edit self, move: Move) {
   claim match (old @position).after(move, @puzzle.leaves) {
-    some(after) =>
-      @position == after and @turns == old @turns + [Turn { from: old @position, move }]
+    some(after) => @position == after
+      and @turns == old @turns + [Turn { from: old @position, move }]
+      and @set_aside is none
     none => identical(self, old self)
   }
 
@@ -108,28 +137,38 @@ pub fn Game.play(edit self, move: Move) {
 
   after = @preview(move) else return
   @chart.visit(@top_face(after.hexagon), @bottom_face(after.hexagon))
+  @set_aside = none
   @turns.push(Turn { from: replace(edit @position, after), move })
 }
 
 // Undoing and restarting both leave the map as it is, since the player has still seen those faces.
 pub fn Game.undo(edit self) {
-  claim match (old @turns).last() {
-    some(last) => @position == last.from and @turns + [last] == old @turns
-    none => identical(self, old self)
+  claim match (old @set_aside, (old @turns).last()) {
+    (some(attempt), _) => @position == attempt.position and @turns == attempt.turns
+    (none, some(last)) => @position == last.from and @turns + [last] == old @turns
+    (none, none) => identical(self, old self)
   }
 
-  claim @chart == old @chart
+  claim @chart == old @chart and @set_aside is none
 
-  turn = @turns.pop() else return
-  @position = turn.from
+  if @set_aside.take() is some(attempt) {
+    @turns = attempt.turns
+    @position = attempt.position
+  } else if @turns.pop() is some(turn) {
+    @position = turn.from
+  }
 }
 
 pub fn Game.restart(edit self) {
   claim @position == @puzzle.start() and @turns.is_empty()
   claim @chart == old @chart
+  claim if (old @turns).is_empty() { identical(self, old self) }
 
-  @position = @puzzle.start()
-  @turns.clear()
+  first = copy @turns.first() else return
+  @set_aside = Attempt {
+    turns: replace(edit @turns, []),
+    position: replace(edit @position, first.from),
+  }
 }
 
 // However often Restart is pressed, one Undo leaves the game and its map exactly as they were.

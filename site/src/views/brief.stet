@@ -39,7 +39,7 @@ view Scoreboard() {
       </div>
     </dl>
     <div class="tools">
-      <button disabled={play.game.move_count() == 0} on.click={play.undo()}>
+      <button disabled={not play.game.can_undo()} on.click={play.undo()}>
         <Icon name={icons.undo_2}/>"Undo"
       </button>
       <button disabled={play.game.move_count() == 0} on.click={play.restart()}>
