@@ -13,6 +13,19 @@ test "a game that was saved before is read back, by the rules" {
   expect text_of(tab, "#moves") == "2" and face_in(tab, "#underside") == :rose
 }
 
+test "a game that was saved with moves past a win opens at that win" {
+  tab = open_blank_tab()
+  moves = `[{"pinch":"up"},{"pinch":"down"},"turn_over"]`
+  walked = `[["daisy","clover"],["rose","daisy"],["clover","rose"]]`
+  game = "\{\"moves\":{moves},\"walked\":{walked}}"
+  tab.store(:local, "games", "\{\"games\":\{\"First Fold\":{game}},\"latest\":\"First Fold\"}")
+  tab.store(:local, "scores", `{"best":{"First Fold":2}}`)
+  tab.visit("/")
+  tab.click("Puzzle 1")
+  expect text_of(tab, "#verdict b") == "Gathered in 2 moves!" and face_in(tab, "#top") == :clover
+  expect text_of(tab, "#best") == "2" and text_of(tab, "#found") == "3 of 3 faces found"
+}
+
 test "games that can't be read don't stop the next one" {
   tab = open_blank_tab()
   tab.store(:local, "games", "[oops")

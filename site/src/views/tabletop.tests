@@ -98,6 +98,43 @@ test "a nudge springs back, and the right button does nothing" {
   expect text_of(tab, "#moves") == "0" and tab.count(css(".tabletop.moving")) == 0
 }
 
+test "after a win, no key, tap or swipe makes a move or shifts the paper, but Undo still works" {
+  set_time_limit(120s)
+  tab = open_tab("/")
+  tab.set_frame_rate(2)
+  play_out(tab, "AV")
+  for key in ["a", "t"] { tab.press(key) }
+  expect text_of(tab, "#moves") == "2"
+  for corner in 0..6 {
+    tip = polar(1.0, 60.0 * F64(corner))
+    drag_along(tab, [(tip.x, tip.y)])
+    release(tab)
+  }
+
+  for path in [[(0.0, -1.0), (0.0, -0.3)], [(-0.4, 0.0), (0.4, 0.0)]] {
+    drag_along(tab, path)
+    expect tab.count(css(".tabletop.moving")) == 0
+    release(tab)
+  }
+
+  expect text_of(tab, "#verdict b") == "Gathered in 2 moves!" and text_of(tab, "#award") == "★★★"
+  expect face_in(tab, "#top") == :clover
+  tab.click("Undo")
+  expect text_of(tab, "#moves") == "1"
+  play_out(tab, "T")
+  expect text_of(tab, "#verdict b") == "Gathered in 2 moves!" and face_in(tab, "#top") == :daisy
+}
+
+test "a swipe doesn't cut the winning flex short" {
+  tab = open_tab("/")
+  play_out(tab, "A")
+  tab.click("Pinch down")
+  drag_along(tab, [(-0.4, 0.0), (0.4, 0.0)])
+  expect tab.count(css(".tabletop.moving")) == 1
+  release(tab)
+  expect text_of(tab, "#verdict b") == "Gathered in 2 moves!"
+}
+
 // Ruby's triangle is at the lower right, and its middle is 0.577 radii from the center.
 test "a ladybug is drawn in the middle of her triangle" {
   tab = open_tab("/")
