@@ -33,11 +33,12 @@ pub type Game {
   }
 
 // The hexagon is always folded from the whole strip. The position is where the turns lead from the
-// puzzle's start, and each was allowed.
+// puzzle's start, each was allowed, and none was taken after a win.
 spec fn keeps_the_rules(turns: [Turn], position: Position, puzzle: Puzzle, strip: Strip) -> Bool {
   position.hexagon.triangle_count == strip.triangles.size
     and (every turn in turns { turn.from.hexagon.triangle_count == strip.triangles.size })
     and position_after(0, turns, position) == puzzle.start()
+    and (every turn in turns { not turn.from.is_gathered() })
     and every i, turn in turns {
       turn.from.after(turn.move, puzzle.leaves) == some(position_after(i + 1, turns, position))
     }

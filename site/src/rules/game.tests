@@ -47,7 +47,11 @@ test "a game is always where its kept moves lead, and resumes just as it was" (
 
 fn replay(puzzle: Puzzle, moves: [Move]) -> Position? {
   var position = puzzle.start()
-  for move in moves { position = try position.after(move, puzzle.leaves) }
+  for move in moves {
+    if position.is_gathered() { return none }
+    position = try position.after(move, puzzle.leaves)
+  }
+
   position
 }
 

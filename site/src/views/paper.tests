@@ -1,4 +1,4 @@
-import test_tabs { BrowserTab, css, open_tab }
+import test_tabs { BrowserTab, css, open_tab, wait }
 import ../helpers {
   Artwork, artwork_for, artwork_in, coincide, letter_for, numbers_in, outline_in, play_out, text_of,
 }
@@ -91,6 +91,17 @@ fn expect_roster(tab: BrowserTab, game: Game) {
   expect text_of(tab, ".where") == places.join(" | ")
 }
 
+// Whatever the layers would allow, nothing offers a move and no key makes one.
+fn expect_game_over(tab: BrowserTab, game: Game) {
+  for key in ["a", "v", "t"] {
+    tab.press(key)
+    expect text_of(tab, "#moves") == "{game.move_count()}"
+  }
+
+  expect tab.count(css(".handle, .pinch-mark, [data-ride], #forecast .mark")) == 0
+  expect tab.count(css(".moves button:not([disabled])")) == 0
+}
+
 test "all along a solution of each puzzle, the page shows and offers just what the model has" {
   set_time_limit(120s)
   index = each(0..puzzles.size)
@@ -104,10 +115,19 @@ test "all along a solution of each puzzle, the page shows and offers just what t
     expect_pinches(tab, game)
     expect_arrows(tab, game)
     expect_roster(tab, game)
-    play_out(tab, letter_for(move))
     game.play(move)
+    if not game.is_won() {
+      play_out(tab, letter_for(move))
+    } else {
+      tab.press(letter_for(move).lower_ascii())
+    }
   }
 
+  // The game is over while the winning move is still under way, as well as after it.
+  expect tab.count(css(".tabletop.moving")) == 1
+  expect_game_over(tab, game)
+  wait(2s)
+  expect_game_over(tab, game)
   expect_both_sides(tab, game)
   kinds = game.position.perches.map(perch => perch.ladybug)
   expect artwork_in(tab, ".roster") == Artwork { leaves: kinds, ladybugs: kinds }
