@@ -11,6 +11,8 @@ There are twelve puzzles, with from three to seven faces, and each can be printe
   shows who would go, and the map shows the faces found so far.
 - **Par** is the fewest moves possible, and earns three stars. Up to twice par earns two. Undo and
   hints are free.
+- **A win ends the game.** Nothing then makes a move, shifts the paper or offers to. Undo, Restart and
+  "Play again" still work. A game that was saved with moves past a win opens at its first win.
 - **Restart** and "Play again" ask nothing, but Undo takes them back, with all their moves at once.
   The status line offers that until the next move in that puzzle, through reloads, other tabs and
   other puzzles. A Restart at no moves changes nothing.
@@ -38,8 +40,6 @@ face is on top.
 
 So in seven puzzles a ladybug starts out folded against a leaf of hers, inside a pat, and stays put.
 If she should cross at once, those puzzles need new starts and pars.
-
-A win doesn't end the game. The keys and handles still make moves, though the score is already saved.
 
 ## The rules that it keeps
 

@@ -66,7 +66,7 @@ fn announce(news: Str) {
   @hand = none
 }
 
-// The motion that this move would make from here, or none if the layers don't allow it.
+// The motion that this move would make from here, or none if it can't be made.
 fn motion_for(move: Move, progress: F64) -> Motion? {
   Motion { from: @game.position, to: try @game.preview(move), move, progress }
 }
@@ -136,7 +136,7 @@ pub fn take_hold(pointer: Int, point: Point, slack: F64) {
   // A pointer that's pressed again was let go without the page hearing of it.
   drop_paper(pointer)
   if @hand is not none { return }
-  @hand = grip_at(point, slack, @game.position.hexagon).map(grip => (pointer, grip))
+  @hand = grip_at(point, slack, @game).map(grip => (pointer, grip))
 }
 
 fn grip_of(pointer: Int) -> Grip? {

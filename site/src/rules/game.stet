@@ -108,18 +108,22 @@ pub fn Game.top_face(self, hexagon: Hexagon) -> Face { @strip.face_on(hexagon.pa
 
 pub fn Game.bottom_face(self, hexagon: Hexagon) -> Face { @strip.face_on(hexagon.pats[0].bottom()) }
 
-// Where a move would lead, or none if the layers don't allow it.
-pub fn Game.preview(self, move: Move) -> Position? { @position.after(move, @puzzle.leaves) }
+// Where a move would lead, or none if the game is won or the layers don't allow it.
+pub fn Game.preview(self, move: Move) -> Position? {
+  claim if @is_won() { result is none } else { result == @position.after(move, @puzzle.leaves) }
 
-// The face that a pinch would bring to the top, or none if the layers don't allow it.
+  if @is_won() { none } else { @position.after(move, @puzzle.leaves) }
+}
+
+// The face that a pinch would bring to the top, or none if it can't be made.
 pub fn Game.opens(self, pinch: Pinch) -> Face? {
   claim (result is none) == (@preview(:pinch(pinch)) is none)
 
-  @top_face(try @position.hexagon.flexed(pinch))
+  @top_face((try @preview(:pinch(pinch))).hexagon)
 }
 
 pub fn Game.play(edit self, move: Move) {
-  claim match (old @position).after(move, @puzzle.leaves) {
+  claim match old @preview(move) {
     some(after) => @position == after
       and @turns == old @turns + [Turn { from: old @position, move }]
       and @set_aside is none
@@ -127,7 +131,7 @@ pub fn Game.play(edit self, move: Move) {
   }
 
   // The map gains the two faces that the move shows, and no others.
-  claim if (old @position).after(move, @puzzle.leaves) is some(after) {
+  claim if old @preview(move) is some(after) {
     every face: Face {
       @chart.has_found(face)
         == ((old @chart).has_found(face)

@@ -1,6 +1,7 @@
 // What a press on the paper takes hold of, and how far dragging it has carried the move.
 // Points are measured from the hexagon's center, in radii.
-import ./hexagon { Hexagon, Pinch }
+import ./game { Game }
+import ./hexagon { Pinch }
 import ./ladybugs { Move }
 import ./plane { Point, origin }
 import ./pose { corner_point }
@@ -13,7 +14,9 @@ const tipping_point = 0.2
 // A corner that can be pinched.
 pub data Handle { key corner: Int, pinch: Pinch }
 
-pub fn handles(hexagon: Hexagon) -> List<Handle> {
+pub fn handles(game: Game) -> List<Handle> {
+  spec hexagon = game.position.hexagon
+  claim if game.is_won() { result.is_empty() }
   claim every handle in result { hexagon.flexed(handle.pinch) is not none }
 
   // Each is on a ridge of its own pinch, and a pinch that opens has one on all three.
@@ -23,7 +26,7 @@ pub fn handles(hexagon: Hexagon) -> List<Handle> {
 
   claim every pinch: Pinch {
     every corner in 0..6 {
-      if pinch.raises(corner) and hexagon.flexed(pinch) is not none {
+      if not game.is_won() and pinch.raises(corner) and hexagon.flexed(pinch) is not none {
         result.has(Handle { corner, pinch })
       }
     }
@@ -31,7 +34,7 @@ pub fn handles(hexagon: Hexagon) -> List<Handle> {
 
   [0, 1, 2, 3, 4, 5]
     .map(corner => Handle { corner, pinch: if Pinch.up.raises(corner) { :up } else { :down } })
-    .filter(handle => hexagon.flexed(handle.pinch) is not none)
+    .filter(handle => game.preview(:pinch(handle.pinch)) is not none)
 }
 
 // `sweep` is the drag that would make the whole move, and a press that stays within `slack` is a
@@ -48,10 +51,14 @@ pub type Grip {
 
 // A handle is pushed toward the center to pinch, and the rest of the paper is swiped to turn it
 // over.
-pub fn grip_at(start: Point, slack: F64, hexagon: Hexagon) -> Grip? {
-  claim if result is some(grip) and grip.move is :pinch(pinch) { hexagon.flexed(pinch) is not none }
+pub fn grip_at(start: Point, slack: F64, game: Game) -> Grip? {
+  claim if game.is_won() { result is none }
+  claim if result is some(grip) and grip.move is :pinch(pinch) {
+    game.position.hexagon.flexed(pinch) is not none
+  }
 
-  for handle in handles(hexagon) {
+  if game.is_won() { return none }
+  for handle in handles(game) {
     corner = corner_point(handle.corner)
     if start.distance(corner) <= handle_radius {
       return Grip { move: :pinch(handle.pinch), start, sweep: corner.times(-1.7), slack }

@@ -40,7 +40,7 @@ pub fn every_folding(start: Hexagon) -> List<Hexagon> {
   found
 }
 
-// Every position that a player can reach in this puzzle, including those after a win.
+// Every position that the paper can reach in this puzzle, including those past a win.
 pub fn every_position(puzzle: Puzzle) -> List<Position> {
   var found = Set.of([puzzle.start()]), next = 0
   while next < found.size {

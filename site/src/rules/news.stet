@@ -31,8 +31,8 @@ pub fn rides(game: Game, pinch: Pinch) -> List<Ride> {
     }
   }
 
+  if game.preview(:pinch(pinch)) is none { return [] }
   hexagon = game.position.hexagon
-  if hexagon.flexed(pinch) is none { return [] }
   game.position.perches.filter_map(perch => {
     from = try crossing(hexagon, pinch, perch, game.puzzle.leaves)
     Ride { ladybug: perch.ladybug, from, to: pinch.partner(from) }

@@ -22,7 +22,7 @@ pub view Mirror() {
       >
         <Paper viewpoint={:mirror}/>
         if motion.current is none {
-          for handle in handles(play.game.position.hexagon) {
+          for handle in handles(play.game) {
             <PinchMark
               pinch={handle.pinch}
               at={corner_point(handle.corner).times(1.12)}

@@ -24,6 +24,7 @@ view Moves() {
     <button
       class.hinted={play.hinted is some(:turn_over)}
       aria-label="Turn over"
+      disabled={play.game.is_won()}
       on.click={play.make(:turn_over)}
     >
       <b><Icon name={icons.arrow_left_right}/>"Turn over"</b>
@@ -48,6 +49,7 @@ view PinchButton(pinch: Pinch) {
       match @opens {
         some(face) if play.game.chart.has_found(face) => "Opens {face.title}"
         some(_) => "Opens a new face"
+        none if play.game.is_won() => "All gathered"
         none => "No pocket here"
       }
     </small>

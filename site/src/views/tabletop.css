@@ -9,7 +9,7 @@
 }
 
 .tabletop svg { display: block; width: 100%; overflow: visible; filter: drop-shadow(0 0.9rem 0.9rem #0007) }
-.tabletop svg :global(g) { cursor: ew-resize }
+.playing svg :global(g) { cursor: ew-resize }
 
 .handle {
   position: absolute;
@@ -40,7 +40,6 @@
 .handle:hover .knob { scale: 1.2 }
 
 .won svg { filter: drop-shadow(0 0 1.6rem #ffe08a88) }
-.won .handle { opacity: 0.35 }
 
 @media (prefers-reduced-motion: no-preference) {
   .won :global(.ladybug) { animation: dance 0.55s ease-in-out 6 }

@@ -23,6 +23,7 @@ pub view Tabletop() {
   <div
     class="tabletop"
     class.won={play.is_celebrating}
+    class.playing={not play.game.is_won()}
     class.moving={motion.current is not none}
     on.pointerdown={
       if event.button == 0 {
@@ -43,7 +44,7 @@ pub view Tabletop() {
       <Paper viewpoint={:above}/>
     </svg>
     // The handles are HTML so that they can stop a touch from scrolling, while the rest doesn't.
-    for handle in handles(play.game.position.hexagon) {
+    for handle in handles(play.game) {
       corner = corner_point(handle.corner)
       <div
         class="handle pinch-{handle.pinch.name}"

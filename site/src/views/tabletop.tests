@@ -155,6 +155,9 @@ test "each handle is drawn where a tap takes hold of it" {
   set_time_limit(120s)
   tab = open_tab("/")
   tab.set_frame_rate(2)
+
+  // These pinches would win the first two puzzles, and a win ends the game.
+  tab.click("Puzzle 3")
   for corner in 0..6 {
     tab.click(css("[data-corner='{corner}']"))
     wait(2s)
@@ -194,8 +197,8 @@ test "on any screen, a handle takes each tap that a button would, and a nudge is
   (width, height) = each((320, 568), (800, 1100), (1600, 1200))
   tab = open_touch_screen(width, height)
 
-  // These pinches would win the first puzzle, and a win scrolls a small screen.
-  tab.click("Puzzle 2")
+  // These pinches would win the first two puzzles, and a win ends the game.
+  tab.click("Puzzle 3")
   for corner in 0..6 {
     tap_handle(tab, corner, polar(25.0, 120.0 * F64(corner)))
     expect text_of(tab, "#moves") == "{corner}"
