@@ -1,0 +1,56 @@
+import test_tabs { BrowserTab, css, open_blank_tab, wait }
+import ../helpers { play_out, text_of }
+
+with test_tabs
+
+const hexagon = ".tabletop"
+
+fn open_screen(width: Int, height: Int) -> BrowserTab {
+  tab = open_blank_tab()
+  tab.add_touch_screen()
+  tab.set_frame_rate(2)
+  tab.resize(width, height)
+  tab.visit("/")
+  tab
+}
+
+// Scrolls until this part's bottom edge is that far down the screen, if the page goes so far.
+fn scroll(tab: BrowserTab, part: Str, bottom: Int) {
+  box = tab.bounding_box(css(part))
+  tab.scroll_by(css("html"), 0.0, (box.y + box.height).ceil() - F64(bottom))
+}
+
+// How many pixels of a part are above the screen, and how many are below it.
+fn hidden(tab: BrowserTab, part: Str, height: Int) -> (F64, F64) {
+  box = tab.bounding_box(css(part))
+  (max(-box.y, 0.0), max(box.y + box.height - F64(height), 0.0))
+}
+
+fn expect_whole_win(tab: BrowserTab, height: Int) {
+  for part in [hexagon, "#award", "#verdict", ".victory .row"] {
+    expect hidden(tab, part, height) == (0.0, 0.0)
+  }
+}
+
+test "on a short phone, a win shows the whole hexagon with its stars, verdict and buttons" {
+  set_time_limit(120s)
+  (width, height) = each((320, 568), (375, 553))
+  tab = open_screen(width, height)
+  scroll(tab, ".moves", height)
+  expect hidden(tab, hexagon, height) == (0.0, 0.0) and hidden(tab, ".moves", height) == (0.0, 0.0)
+  play_out(tab, "AV")
+  expect_whole_win(tab, height)
+  expect text_of(tab, ".victory button") == "Play again | Next puzzle"
+  tab.press("enter")
+  expect text_of(tab, "#title") == "The Other Way Round"
+}
+
+test "on a phone that's held sideways, a win leaves as much of the hexagon in view" {
+  tab = open_screen(844, 390)
+  scroll(tab, ".moves", 390)
+  play_out(tab, "A")
+  (above, below) = hidden(tab, hexagon, 390)
+  play_out(tab, "V")
+  (now_above, now_below) = hidden(tab, hexagon, 390)
+  expect now_above <= above and now_below <= below and tab.is_focused("Next puzzle")
+}
