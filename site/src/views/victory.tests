@@ -54,3 +54,37 @@ test "on a phone that's held sideways, a win leaves as much of the hexagon in vi
   (now_above, now_below) = hidden(tab, hexagon, 390)
   expect now_above <= above and now_below <= below and tab.is_focused("Next puzzle")
 }
+
+// The upright screens include the smallest of each layout, and the last of the others is shorter
+// than the hexagon. With every puzzle solved, the verdict is at its longest.
+test "wherever the page is scrolled, a win hides none of the hexagon, and fits an upright screen" {
+  set_time_limit(120s)
+  tab = open_screen(320, 553)
+  tab.set_reduced_motion(true)
+  if each(false, true) {
+    entries = puzzles.map(puzzle => "\"{puzzle.title}\":{puzzle.par}")
+    tab.store(:local, "scores", "\{\"best\":\{{entries.join(",")}}}")
+  }
+
+  play_out(tab, "A")
+  upright = [(320, 553), (412, 915), (735, 736), (736, 737), (1152, 1153)]
+  for (width, height) in upright[..] + [(1280, 600), (844, 390), (667, 320), (568, 230)] {
+    tab.resize(width, height)
+    for bottom in [2 * height, height, 150, -100] {
+      scroll(tab, hexagon, bottom)
+      (from, to) = stretch_in_view(tab, height)
+      tab.press("v")
+      (now_from, now_to) = stretch_in_view(tab, height)
+      expect from >= to or (now_from <= from and now_to >= to)
+      if height > width { expect_whole_win(tab, height) }
+      expect tab.is_focused("Next puzzle")
+      tab.press("z")
+    }
+  }
+}
+
+// The part of the hexagon that's on the screen, in pixels from its own top.
+fn stretch_in_view(tab: BrowserTab, height: Int) -> (F64, F64) {
+  box = tab.bounding_box(css(hexagon))
+  (max(-box.y, 0.0), min(F64(height) - box.y, box.height))
+}
