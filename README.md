@@ -13,6 +13,8 @@ There are twelve puzzles, with from three to seven faces, and each can be printe
   hints are free.
 - **A win ends the game.** Nothing then makes a move, shifts the paper or offers to. Undo, Restart and
   "Play again" still work. A game that was saved with moves past a win opens at its first win.
+- **A win stays in sight.** It never scrolls any of the hexagon out of view, and on an upright screen
+  from 320 × 553 up, the stars, the verdict and its buttons show with it. Enter goes to the next puzzle.
 - **Restart** and "Play again" ask nothing, but Undo takes them back, with all their moves at once.
   The status line offers that until the next move in that puzzle, through reloads, other tabs and
   other puzzles. A Restart at no moves changes nothing.

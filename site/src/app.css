@@ -1,5 +1,8 @@
 .page { max-width: 88rem; margin: 0 auto; padding: 0.9rem 1.5rem 3rem; overflow-x: clip; background: none }
 
+/* The verdict makes the stage taller. A browser would hold what's below it still, and push the hexagon up. */
+.page.won { overflow-anchor: none }
+
 .masthead, .table { display: grid; grid-template-columns: 18rem minmax(0, 1fr) minmax(19rem, 28%); gap: 1.5rem }
 .masthead { align-items: center; margin-bottom: 1rem }
 .masthead h1 { font-size: 1.35rem; font-weight: 400 }

@@ -20,7 +20,7 @@ type Sheet = help | printout
 view Page() {
   var sheet: Sheet? = none
 
-  <div class="page dark" on.keydown={commands.hear(event)}>
+  <div class="page dark" class.won={play.game.is_won()} on.keydown={commands.hear(event)}>
     <header class="masthead">
       <h1>"The Hexagon’s " <em>"Hidden Faces"</em></h1>
       <Picker/>

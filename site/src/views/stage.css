@@ -1,4 +1,4 @@
-.stage { display: grid; gap: 0.3rem; justify-items: center; align-content: start }
+.stage { display: grid; gap: 0.3rem; justify-items: center; align-self: start; scroll-margin-block: 2px 0.4rem }
 
 .moves { display: grid; grid-template-columns: repeat(3, 1fr); gap: 0.5rem; width: min(100%, 32rem) }
 .moves button { display: grid; gap: 0.1rem; justify-items: center; height: auto; padding: 0.55rem 0.2rem }

@@ -6,7 +6,7 @@ import ../rules/hexagon { Pinch }
 import ./tabletop { Tabletop }
 
 pub view Stage() {
-  <section class="stage" aria-label="The hexagon">
+  <section id="stage" class="stage" aria-label="The hexagon">
     <Tabletop/>
     <div class="commentary" role="status">
       <p id="status">{play.status}</p>

@@ -44,6 +44,7 @@ pub view Tabletop() {
       <Paper viewpoint={:above}/>
     </svg>
     // The handles are HTML so that they can stop a touch from scrolling, while the rest doesn't.
+    // A tap on one sends no click afterward, which would take the focus from Next puzzle on a win.
     for handle in handles(play.game) {
       corner = corner_point(handle.corner)
       <div
@@ -52,6 +53,7 @@ pub view Tabletop() {
         style.left="{50.0 + percent(corner.x)}%"
         style.top="{50.0 + percent(corner.y)}%"
         style.width="{percent(2.0 * handle_radius)}%"
+        on.touchstart={event.prevent_default()}
       >
         <span class="knob mark" aria-hidden="true">{handle.pinch.mark()}</span>
       </div>

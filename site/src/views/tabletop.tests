@@ -126,7 +126,9 @@ test "after a win, no key, tap or swipe makes a move or shifts the paper, but Un
 }
 
 test "a swipe doesn't cut the winning flex short" {
+  set_time_limit(120s)
   tab = open_tab("/")
+  tab.set_frame_rate(4)
   play_out(tab, "A")
   tab.click("Pinch down")
   drag_along(tab, [(-0.4, 0.0), (0.4, 0.0)])

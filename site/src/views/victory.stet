@@ -1,4 +1,5 @@
 // What's shown when the ladybugs are all together.
+import browser
 import ../play
 import ../rules/game { stars }
 import ../rules/puzzles { puzzles }
@@ -15,7 +16,9 @@ pub view Victory() {
     scores.first_unsolved()
   }
 
-  <div class="victory">
+  // This scrolls no further than it takes to show the stage. The hexagon is the top of that, so on
+  // a screen that's too short for it all, the verdict is what's left out.
+  <div class="victory" on.mount={Window.scroll_into_view("stage")}>
     <span class="award"><Stars earned={stars(@moves, @par)} id="award"/></span>
     <p id="verdict">
       <b>"Gathered in {@moves.with_noun("move", "moves")}!"</b>
@@ -27,7 +30,14 @@ pub view Victory() {
     <div class="row">
       <button on.click={play.restart()}>"Play again"</button>
       if @next is some(index) {
-        <button class="gold" autofocus on.click={play.open_puzzle(index)}>"Next puzzle"</button>
+        // With `autofocus`, the browser would scroll this to the middle of the screen.
+        <button
+          class="gold"
+          on.mount={element.focus(prevent_scroll: true)}
+          on.click={play.open_puzzle(index)}
+        >
+          "Next puzzle"
+        </button>
       }
     </div>
   </div>

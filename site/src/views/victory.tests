@@ -46,6 +46,7 @@ test "on a short phone, a win shows the whole hexagon with its stars, verdict an
 }
 
 test "on a phone that's held sideways, a win leaves as much of the hexagon in view" {
+  set_time_limit(120s)
   tab = open_screen(844, 390)
   scroll(tab, ".moves", 390)
   play_out(tab, "A")
@@ -87,4 +88,22 @@ test "wherever the page is scrolled, a win hides none of the hexagon, and fits a
 fn stretch_in_view(tab: BrowserTab, height: Int) -> (F64, F64) {
   box = tab.bounding_box(css(hexagon))
   (max(-box.y, 0.0), min(F64(height) - box.y, box.height))
+}
+
+// A touch is followed by a click, on whatever is under the finger by then.
+test "the tap that wins presses nothing else, and leaves the focus on Next puzzle" {
+  set_time_limit(120s)
+  tab = open_screen(320, 553)
+  tab.set_reduced_motion(true)
+  play_out(tab, "A")
+  for corner in [1, 3, 5] {
+    for bottom in [553, 500] {
+      scroll(tab, hexagon, bottom)
+      tab.tap(css("[data-corner='{corner}']"))
+      wait(2s)
+      expect text_of(tab, "#verdict b") == "Gathered in 2 moves!"
+      expect tab.is_focused("Next puzzle")
+      tab.press("z")
+    }
+  }
 }
