@@ -130,3 +130,39 @@ test "each puzzle's win says that every puzzle is solved just when none is left"
   expect tab.count(css("#verdict")) == 1
   expect tab.has_text(css("#verdict"), "every puzzle solved") == is_last
 }
+
+test "a long game that was never won leaves no score" {
+  tab = open_tab("/")
+  tab.set_frame_rate(2)
+  tab.click("Puzzle 12")
+  for _ in 0..39 { tab.press("t") }
+  tab.reload()
+  expect text_of(tab, "#moves") == "39" and text_of(tab, "#best") == "–"
+  expect stars_at(tab, "#stars-12") == 0
+}
+
+// Turning over twice changes nothing but the count, so this game runs past every limit for stars.
+test "in each puzzle, nothing is saved under the scores' key until a win, and then just its count" {
+  set_time_limit(120s)
+  index = each(0..puzzles.size)
+  puzzle = puzzles[index]
+  tab = open_tab("/")
+  tab.set_frame_rate(1)
+  tab.click("Puzzle {index + 1}")
+  moves = solve(puzzle.start(), puzzle.leaves) else panic("it has no solution")
+  keys = List.filled(2 * puzzle.par + 2, Text("t"))
+    + ["h", "shift+r", "z", "z", "t"]
+    + moves.map(move => letter_for(move).lower_ascii())
+  for key in keys {
+    expect tab.stored(:local, "scores") is none
+    tab.press(key)
+  }
+
+  earned = "\{\"best\":\{\"{puzzle.title}\":{3 * puzzle.par + 2}}}"
+  for key in ["t", "shift+r", "z", "z", "z", "shift+r"] {
+    expect tab.stored(:local, "scores") == earned
+    tab.press(key)
+  }
+
+  expect tab.stored(:local, "scores") == earned
+}
