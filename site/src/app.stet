@@ -1,4 +1,5 @@
 import icons { Icon }
+import storage
 import ./commands
 import ./play
 import ./saves
@@ -12,8 +13,14 @@ import ./views/printout { Printout }
 import ./views/stage { Stage }
 import ./views/unrolled { Unrolled }
 
-// No handler can save anything, other than a game, or the score of one that has been won.
+// No handler can save anything, other than through these two.
 claim never uses Storage.set except [saves.save, scores.record]
+
+// Even they can't forge a score with a slot of their own, a plain write or the browser's own API.
+// That leaves `set_if_unchanged`, which is how a slot saves, so only the tests watch that.
+claim before storage.slot(key) { key != "scores" or scores.none_yet called }
+claim before Storage.set(_, key, _) { key != "scores" }
+claim never uses Storage.set except [Storage.set, Storage.set_if_unchanged]
 
 type Sheet = help | printout
 

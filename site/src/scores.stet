@@ -1,14 +1,13 @@
 // The fewest moves in which each puzzle has been solved, kept in the browser.
-import json { Json }
 import storage
+import ./rules/best { Scores }
 import ./rules/game { Game }
 import ./rules/puzzles { Puzzle, puzzles }
 
-// Scores go by title, so that puzzles can be added or reordered.
-data Scores { best: Map<Text, Int> = Map() }
-Scores is Json
+live saved = storage.slot("scores", none_yet())
 
-live saved = storage.slot("scores", Scores {})
+// Only this file can call this, which is how the claim in app.stet tells this slot from any other.
+fn none_yet() -> Scores { Scores() }
 
 pub fn best(puzzle: Puzzle) -> Int? { @saved.value.best.get(puzzle.title) }
 
@@ -18,6 +17,5 @@ pub fn record(game: Game) {
   // A score is only ever the count of moves that really gathered the ladybugs.
   proved require game.is_won()
 
-  (title, moves) = (game.puzzle.title, game.move_count())
-  @saved.change(it => it.best[title] = min(moves, it.best.get(title) else moves))
+  @saved.change(it => it.add(game))
 }

@@ -101,14 +101,14 @@ test "a puzzle that's unsolved doesn't show three filled stars" {
 
 // Opens the page with every puzzle solved but these.
 fn open_with_unsolved(indexes: [Int]) -> BrowserTab {
-  var best = Map<Text, Int>()
+  var entries = List<Text>()
   for index, puzzle in puzzles {
-    if not indexes.has(index) { best[puzzle.title] = puzzle.par }
+    if not indexes.has(index) { entries.push("\"{puzzle.title}\":{puzzle.par}") }
   }
 
   tab = open_blank_tab()
   tab.set_frame_rate(2)
-  tab.store(:local, "scores", json.encode(Scores { best }))
+  tab.store(:local, "scores", "\{\"best\":\{{entries.join(",")}}}")
   tab.visit("/")
   tab
 }
