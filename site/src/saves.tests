@@ -60,3 +60,16 @@ test "another tab's move ends a hint and a flex here, but only if it's in this p
   wait(100ms)
   expect one.count(css(".hinted, .moving")) == 0 and text_of(one, "#moves") == "0"
 }
+
+test "any tab can take back a Restart, until a move is made in any of them" {
+  (one, another) = (open_tab("/"), open_tab("/"))
+  play_out(one, "TT")
+  one.click("Restart")
+  expect text_of(another, "#status") == "Back at the start. Undo will bring back 2 moves."
+  another.click("Undo")
+  expect text_of(one, "#moves") == "2" and text_of(one, "#status") == "Daisy is on top."
+  one.click("Restart")
+  play_out(another, "T")
+  one.click("Undo")
+  expect text_of(one, "#moves") == "0" and one.is_disabled("Undo") and another.is_disabled("Undo")
+}
