@@ -14,7 +14,8 @@ There are twelve puzzles, with from three to seven faces, and each can be printe
 - **A win ends the game.** Nothing then makes a move, shifts the paper or offers to. Undo, Restart and
   "Play again" still work. A game that was saved with moves past a win opens at its first win.
 - **A win stays in sight.** It never scrolls any of the hexagon out of view, and on an upright screen
-  from 320 × 553 up, the stars, the verdict and its buttons show with it. Enter goes to the next puzzle.
+  from 320 × 553 up, the stars, the verdict and its buttons show with it. Enter goes to the next
+  puzzle.
 - **Restart** and "Play again" ask nothing, but Undo takes them back, with all their moves at once.
   The status line offers that until the next move in that puzzle, through reloads, other tabs and
   other puzzles. A Restart at no moves changes nothing.
@@ -28,49 +29,45 @@ It's written in Stet, whose pages are experimental. It has been tried only in Ch
     stet prove          # proves the claims
     stet release        # writes the site to site/dist
 
-## Open questions about the brief
+## How ladybugs move
 
-A pinch flex only ever presses a face against itself. So a ladybug that kept to one side of the
-paper could never reach another face, and there would be no puzzle. Here she sits in a hole in her
-triangle and shows on both of its sides, so stepping to a touching triangle changes one of her two
-faces. The other way out would be flexes that scramble the faces, such as the V-flex. Those aren't
-offered.
-
-Where the brief is silent, a ladybug takes at most one step in a flex, and only between panels that
-the flex has just brought together. Ladybugs may share a triangle. They count as gathered when their
-face is on top.
-
-So in seven puzzles a ladybug starts out folded against a leaf of hers, inside a pat, and stays put.
-If she should cross at once, those puzzles need new starts and pars.
+- A ladybug sits in a hole in her triangle, and shows on both of its sides. A pinch only ever presses
+  a face against itself, so that's how stepping to a touching triangle changes one of her two faces.
+- Only pinch flexes are offered, and none that scramble the faces, such as the V-flex.
+- She takes at most one step in a flex, and only between panels that it has just brought together. So
+  one that starts folded against her leaf, as in seven of the puzzles, stays put.
+- Ladybugs may share a triangle. They count as gathered when their face is on top.
 
 ## The rules that it keeps
 
 A game's strip is always its puzzle's, and its position is always where its counted moves lead from
-the puzzle's start. That's proved of the `Game` type, so no handler can break it, and the first three
-rules below hold all through any game, whatever is pressed.
+the puzzle's start, with none made after a win. That's proved of the `Game` type, so no handler can
+break it, and the first four rules below hold all through any game, whatever is pressed.
 
 | Rule | Proved | Only tested |
 |-|-|-|
 | Every triangle keeps its place along the strip. | Following the paper round the hexagon meets every triangle of the game's strip once, in order. No move, Undo or Restart changes the faces on a triangle. | That no crease tears, that the paper never passes through itself, and that each side always shows one whole face. |
-| Only flexes that the layers allow are offered. | A pinch works just when the pat before each of its three ridges has a pocket, and just then are those ridges listed as handles. It sends each top panel underneath, in the same place. Any other pinch leaves the game as it was, and a press can't take hold of it. | That this is where paper would open, against a model that sees only stacks and creases. That the buttons and the drawn handles agree. |
+| Only flexes that the layers allow are offered. | Until the game is won, a pinch works just when the pat before each of its three ridges has a pocket, and just then are those ridges listed as handles. It sends each top panel underneath, in the same place. Any other pinch leaves the game as it was, and a press can't take hold of it. | That this is where paper would open, against a model that sees only stacks and creases. That the buttons and the drawn handles agree. |
 | A ladybug transfers only between panels that touch. | She moves only onto a leaf of hers that her triangle then touches, and never when the paper is turned over. She always moves when a pinch presses her against one, and none is ever lost. The mirror's list of rides has every such step, and each ride on it comes true. | That the arrows are drawn from that list, and that the status line names just those who crossed. |
+| No move is made from a position that's won. | No game has such a move, even one that's read back or brought back by Undo. A won game has no handles or rides, and a press can't take hold of its paper. | That the page draws no handle, arrow or live button for a move, and that the paper stays still. |
 | The printed strip has the model's face order. | Each cell of the printout, front and back, is given the face that the model has on that panel. The tab carries the one panel that it's glued over. | Which side of the tab has that panel, the cells' shapes, and the drawing of their faces, leaves and ladybugs. A test folds each puzzle's printout by its own steps, and gets the hexagon on screen, layer for layer. Nobody has yet folded one from real paper. |
-| Undo and Restart go back. | Undo takes back just the last move, and Restart takes back all. Neither changes the map. | That the buttons and keys act on the puzzle that's showing. |
-| A score is earned. | A game is won just when every ladybug's triangle is on top of its pat. The function that saves scores is only ever given a game that's won. | That it saves the lowest count of moves, and the stars that this earns. |
-| A reload loses nothing. | Whatever is read back, the game that's made from it keeps the first three rules. | That every change is saved, and comes back as it was, in this tab or another. |
+| Undo and Restart go back. | Restart takes back every move, and at no moves changes nothing. After a Restart that took any, Undo leaves the game and its map exactly as they were. A move ends that offer, and otherwise Undo takes back just the last move. Neither changes the map. | That the buttons and keys act on the puzzle that's showing, that neither touches the best score, and what the status line says. |
+| A best score is only ever the count of moves of a game that was won. | A game is won just when every ladybug's triangle is on top of its pat. A score can be added to `Scores` only for such a game. It's that game's count, under its title, and no score gets worse. No other slot has the key "scores", and nothing writes that key by `Storage.set` or the browser's own API, even while saving a game. | That `saves.save` and `scores.record` don't write that key by calling `Storage.set_if_unchanged` themselves, which the claims can't tell from a slot's own save. That the slot stores just what it's given, that every win is recorded, and the stars. Scores that are already in the browser are taken on trust. |
+| A reload loses nothing. | Whatever is read back, the game that's made from it keeps the first four rules. | That every change is saved, and comes back as it was, in this tab or another. That goes for the offer to take back a Restart too. |
 | Hints and dead ends are right. | The moves that the solver gives are all allowed, and gather the ladybugs. | That no way is shorter, that a dead end has no way at all, and each par. That the page shows the solver's answer. |
 | The map grows as faces are found. | A new map has just Daisy and Clover. A move adds its new top and bottom faces to those found, and no others. | Reading those two faces off the paper, the links, and the small faces. |
 
 The proofs stop at the drawing, and say nothing about a call that panics. They take a puzzle's start
 as given: which face each panel gets, and where its ladybugs begin, are only tested. So are the
-animation and dragging.
+animation, dragging and scrolling.
 
 This is how far the tests go:
 
 - **Every position of all 64 designs** that the model can describe with up to seven faces: tearing,
   paper passing through itself, opening, whole faces, and the order of a small face's panels.
-- **Every position that a player can reach** in the twelve puzzles, some 19,000 in all: the solver,
-  against a search that works back from the wins, and who the rides and the status line name.
+- **Every position that the paper can reach** in the twelve puzzles, some 19,000 in all: the solver,
+  against a search that works back from the wins. In those that a player can reach, which stop at a
+  win: who the rides and the status line name.
 - **Every puzzle, read back from the page:** each cell of the printout, each panel of the map's small
   faces, and at each step of a best solution, the hexagon, mirror, arrows and buttons. The unfolded
   strip is read cell by cell for three puzzles. These tests read elements and where they're put, and
@@ -78,6 +75,10 @@ This is how far the tests go:
 - **Phones and themes:** that nothing is cut off from 320 pixels up, that a tap may slip, that no
   ladybug hides a leaf, and that stars and pinches can be told apart without color. No test turns on
   a high-contrast theme.
+- **A win on nine screens,** from four places on the page each: that none of the hexagon is scrolled
+  away, and that the whole win shows on the five that are upright. On a phone that's held sideways,
+  the verdict's buttons may be below the screen.
+- **A game of each puzzle that runs past twice par:** what's stored under "scores", after every key.
 - **After each event in a page test,** three `tested claim`s in play.stet check that each puzzle has
   its own game, that a hint is the solver's next move, and that moving paper is making an allowed
   move to or from the game's position.
@@ -87,7 +88,7 @@ This is how far the tests go:
 | In site/src | What it has |
 |-|-|
 | rules/ | Plain types and functions, with most of the claims. Start with strip, pat, hexagon and ladybugs. |
-| play.stet, motion.stet, saves.stet, scores.stet, commands.stet | The page's state, and what changes it. The claims about saving are in scores.stet and app.stet. |
+| play.stet, motion.stet, saves.stet, scores.stet, commands.stet | The page's state, and what changes it. The claims about saving are in app.stet, scores.stet and rules/best.stet. |
 | views/ | The drawing, with a style sheet beside each file. |
 
 The page uses Stet's look, icons, dialogs and shortcuts. It leaves two parts that might have fitted.
