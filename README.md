@@ -3,6 +3,7 @@
 A puzzle played on a hexaflexagon: a strip of paper triangles, folded into a hexagon that opens from
 its center to show hidden faces. Pinch it and turn it over until every ladybug is on the top face.
 There are twelve puzzles, with from three to seven faces, and each can be printed and folded.
+You can also make your own, and send it to a friend.
 
 - **Pinch** by tapping a glowing corner or pushing it toward the center, or press A or V. A hidden
   face opens, the top one goes underneath, and the old underside folds shut.
@@ -28,6 +29,42 @@ It's written in Stet, whose pages are experimental. It has been tried only in Ch
     stet test           # runs the tests, which take a few minutes and need Chromium
     stet prove          # proves the claims
     stet release        # writes the site to site/dist
+
+## Homemade puzzles
+
+"Make your own" opens the workshop, which shows both sides of a strip. Its triangles count from 1, and
+F7 and B7 are the front and back of the seventh.
+
+- **Start** blank on any of the six papers, or from a copy of the puzzle that's showing. A copy takes
+  its name too. Changing the paper clears the ladybugs, the leaves and the name.
+- **Choose a ladybug, and tap a panel** to put her or a leaf of hers there. Tapping her own leaf takes
+  it off. From the keyboard, the arrows move about the strip, and Enter or Space taps. No key reaches
+  the game while the workshop is open.
+- **Ladybugs** may share a triangle, and removing one removes her leaves. So she has to be on the strip
+  before she can have any.
+- **Leaves:** each ladybug has at most five, and a sixth is refused, even in place of another's. A
+  panel holds one, and a new one replaces it.
+- **Highlights** show each panel that some run of moves presses the chosen ladybug against, as if no
+  win ended the game. A leaf that's outside its ladybug's panels is marked as idle, but allowed.
+- **The verdict** is "Add a ladybug", "Already gathered", "Can't be gathered" or "Par N". It's always
+  of the strip as it's shown.
+- **The workshop's Undo** takes back every change, one at a time, and a run of typing in the name is
+  one change. The draft outlasts closing and reloading, and tabs share it. Its Undo is forgotten at a
+  reload, or when another tab changes the draft.
+- **A name** is trimmed, and is "My puzzle" if that leaves nothing. It has at most 40 characters,
+  counted as Unicode code points, and a longer one has to be shortened before the puzzle is played.
+- **"Play it"** needs a par. It adds the puzzle to "My puzzles", newest first, and opens it as the one
+  last played. There it works as the twelve do. After a win, "Next puzzle" goes to the first unsolved
+  of the twelve, and "That's every puzzle solved" counts only those.
+- **A puzzle is its paper, ladybugs and leaves,** idle ones included. One that's already listed keeps
+  its name and its place. None shares a game or a score with another layout, or with the twelve, even
+  if it's an exact copy of one of those.
+- **"Remove"** asks first, and keeps the game and best score for when the puzzle is added again. It
+  then takes the name that it's added under. A tab that's showing a removed puzzle goes to the first
+  unsolved of the twelve, or else to puzzle 1.
+- **"Copy link"** gives a link with the layout and the name after its `#`, and shows it if it can't be
+  copied. Opening it does what "Play it" does, and takes it out of the address, so a reload doesn't
+  open it again. One that's damaged, breaks a limit or has no par is refused, and saves nothing.
 
 ## How ladybugs move
 
