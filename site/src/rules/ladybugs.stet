@@ -101,7 +101,7 @@ pub fn Position.after(self, move: Move, leaves: [Leaf]) -> Position? {
 }
 
 // Where this pinch leaves the ladybug.
-fn carried(hexagon: Hexagon, pinch: Pinch, perch: Perch, leaves: [Leaf]) -> Perch {
+pub fn carried(hexagon: Hexagon, pinch: Pinch, perch: Perch, leaves: [Leaf]) -> Perch {
   claim result.ladybug == perch.ladybug
   claim took_her_ride(hexagon, pinch, leaves, perch, result.triangle)
   claim if hexagon.flexed(pinch) is some(after) and result != perch {

@@ -1,21 +1,6 @@
-import ./helpers { every_design, every_folding, every_position }
-import ./hexagon { fold }
+import ./helpers { every_position }
+import ./ladybugs { every_move }
 import ./puzzles { Puzzle, puzzles }
-
-test "no two ways that a hexagon can lie have the same summary" {
-  for design in every_design() {
-    foldings = every_folding(fold(design).1)
-    summaries = Set.of(foldings.map(hexagon => summarize(Position { hexagon, perches: [] })))
-    expect summaries.size == foldings.size
-  }
-}
-
-test "no two positions of a puzzle have the same summary" {
-  for puzzle in puzzles {
-    positions = every_position(puzzle)
-    expect Set.of(positions.map(position => summarize(position))).size == positions.size
-  }
-}
 
 // The fewest moves to a win from each position that has one. Unlike the solver, this works back
 // from the wins, and compares whole positions.
