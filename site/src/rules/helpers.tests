@@ -1,6 +1,7 @@
 import ./design { Design }
 import ./hexagon { Hexagon, Pinch }
-import ./ladybugs { Position, every_move }
+import ./ladybugs { Ladybug, Leaf, Position, every_move }
+import ./layout { Layout, Paper }
 import ./pat { Pat }
 import ./puzzles { Puzzle }
 import ./strip { Face, Panel }
@@ -60,4 +61,26 @@ pub fn layers(pat: Pat) -> List<Panel> {
     :sheet(up) => [up]
     :pocket(upper, lower) => layers(upper) + layers(lower)
   }
+}
+
+// The panel that the ticket and the workshop call by this name, such as "F7".
+pub fn panel_named(name: Str) -> Panel {
+  number = name[1..].to_int() else panic("{name} has no number")
+  Panel { triangle: number - 1, side: if name.starts_with("F") { :front } else { :back } }
+}
+
+// A ladybug, her triangle counting from 1, and the names of her leaves' panels.
+pub data Placing { ladybug: Ladybug, on: Int, leaves: Text = "" }
+
+pub fn layout_of(paper: Paper, placings: [Placing]) -> Layout {
+  var layout = Layout(paper)
+  for placing in placings {
+    layout.seat(placing.ladybug, placing.on - 1)
+    for name in placing.leaves.words() {
+      leaf = Leaf { ladybug: placing.ladybug, panel: panel_named(name) }
+      layout.add_leaf(leaf) catch _ { panic("{name} was refused") }
+    }
+  }
+
+  layout
 }

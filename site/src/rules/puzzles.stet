@@ -4,25 +4,38 @@ import ./design {
 }
 import ./hexagon { fold }
 import ./ladybugs { Ladybug, Leaf, Perch, Position }
+import ./layout { Layout, Paper }
 import ./strip { Panel, Strip }
 
-// `starts` has the triangle that each ladybug starts on, in the order of `Ladybug.all`, and `par`
-// is the fewest moves that will gather them.
+// `par` is the fewest moves that will gather the ladybugs.
 pub data Puzzle {
   title: Text,
   blurb: Text,
   design: Design,
   par: Int,
-  starts: List<Int>,
+  starts: List<Perch>,
   leaves: List<Leaf>,
 }
 
 pub fn Puzzle.strip(self) -> Strip { fold(@design).0 }
 
-pub fn Puzzle.start(self) -> Position {
-  perches =
-    List.filled_by(@starts.size, i => Perch { ladybug: Ladybug.all[i], triangle: @starts[i] })
-  Position { hexagon: fold(@design).1, perches }
+pub fn Puzzle.start(self) -> Position { Position { hexagon: fold(@design).1, perches: @starts } }
+
+// The puzzle as the workshop would have it.
+pub fn Puzzle.layout(self) -> Layout {
+  paper = Paper.all.first_where(it => it.design() == @design) else panic("it has no paper")
+  var layout = Layout(paper)
+  for perch in @starts { layout.seat(perch.ladybug, perch.triangle) }
+  for leaf in @leaves {
+    layout.add_leaf(leaf) catch _ { panic("it breaks the limits") }
+  }
+
+  layout
+}
+
+// A ladybug for each of these triangles, in the order of `Ladybug.all`.
+fn perches_on(triangles: [Int]) -> List<Perch> {
+  List.filled_by(triangles.size, i => Perch { ladybug: Ladybug.all[i], triangle: triangles[i] })
 }
 
 // One ladybug's leaves, given by the triangles that have one on the front and on the back.
@@ -38,7 +51,7 @@ pub const puzzles: List<Puzzle> = [
       + "see who gets a ride.",
     design: three_faces,
     par: 2,
-    starts: [3, 8, 7],
+    starts: perches_on([3, 8, 7]),
     leaves: leaves_for(:sunny, back: [0]) + leaves_for(:skye, front: [6]),
   },
   Puzzle {
@@ -47,7 +60,7 @@ pub const puzzles: List<Puzzle> = [
       + "other.",
     design: three_faces,
     par: 4,
-    starts: [0, 7, 8],
+    starts: perches_on([0, 7, 8]),
     leaves: leaves_for(:ruby, front: [1], back: [2]) + leaves_for(:sunny, front: [6]),
   },
   Puzzle {
@@ -55,7 +68,7 @@ pub const puzzles: List<Puzzle> = [
     blurb: "With four faces, the hexagon will sometimes open at either set of corners.",
     design: four_faces,
     par: 5,
-    starts: [3, 4],
+    starts: perches_on([3, 4]),
     leaves: leaves_for(:ruby, front: [1], back: [2]) + leaves_for(:sunny, front: [8]),
   },
   Puzzle {
@@ -63,7 +76,7 @@ pub const puzzles: List<Puzzle> = [
     blurb: "A ladybug may need several rides. Each new triangle puts her on a new face.",
     design: four_faces,
     par: 7,
-    starts: [7, 9, 8],
+    starts: perches_on([7, 9, 8]),
     leaves: leaves_for(:ruby, front: [5])
       + leaves_for(:sunny, front: [8, 10])
       + leaves_for(:skye, front: [6], back: [4]),
@@ -73,7 +86,7 @@ pub const puzzles: List<Puzzle> = [
     blurb: "Five faces, and two of them are tucked well away. The map remembers what you find.",
     design: five_faces,
     par: 8,
-    starts: [12, 14],
+    starts: perches_on([12, 14]),
     leaves: leaves_for(:ruby, front: [0], back: [10]) + leaves_for(:sunny, front: [7, 13]),
   },
   Puzzle {
@@ -81,7 +94,7 @@ pub const puzzles: List<Puzzle> = [
     blurb: "Everyone has somewhere to go. Try to find pinches that carry two at once.",
     design: five_faces,
     par: 10,
-    starts: [5, 4, 2],
+    starts: perches_on([5, 4, 2]),
     leaves: leaves_for(:ruby, front: [7, 10])
       + leaves_for(:sunny, front: [3, 5])
       + leaves_for(:skye, front: [0], back: [1, 13]),
@@ -91,7 +104,7 @@ pub const puzzles: List<Puzzle> = [
     blurb: "This is the six-faced model that Arthur Stone folded from a straight strip in 1939.",
     design: six_faces,
     par: 10,
-    starts: [13, 12],
+    starts: perches_on([13, 12]),
     leaves: leaves_for(:ruby, back: [3, 12, 14]) + leaves_for(:sunny, front: [6, 9], back: [5]),
   },
   Puzzle {
@@ -99,7 +112,7 @@ pub const puzzles: List<Puzzle> = [
     blurb: "Not every leaf leads home. If someone gets stranded, you can always undo.",
     design: six_faces,
     par: 13,
-    starts: [0, 10, 12],
+    starts: perches_on([0, 10, 12]),
     leaves: leaves_for(:ruby, front: [0, 3, 7], back: [4, 17])
       + leaves_for(:sunny, front: [10, 13])
       + leaves_for(:skye, front: [8], back: [11]),
@@ -109,7 +122,7 @@ pub const puzzles: List<Puzzle> = [
     blurb: "A fourth ladybug has landed, and the leaves are growing thick.",
     design: six_faces,
     par: 16,
-    starts: [9, 15, 0, 14],
+    starts: perches_on([9, 15, 0, 14]),
     leaves: leaves_for(:ruby, front: [5, 7], back: [8, 10])
       + leaves_for(:sunny, front: [9, 12], back: [0])
       + leaves_for(:skye, back: [11, 17])
@@ -120,7 +133,7 @@ pub const puzzles: List<Puzzle> = [
     blurb: "There’s a seventh face somewhere in these folds. Look in every pocket.",
     design: seven_in_a_cluster,
     par: 15,
-    starts: [18, 0, 5],
+    starts: perches_on([18, 0, 5]),
     leaves: leaves_for(:ruby, front: [10, 15], back: [11])
       + leaves_for(:sunny, front: [0, 3, 9, 17])
       + leaves_for(:skye, back: [0, 7, 19]),
@@ -131,7 +144,7 @@ pub const puzzles: List<Puzzle> = [
       + "one.",
     design: seven_in_a_fan,
     par: 18,
-    starts: [7, 16, 10],
+    starts: perches_on([7, 16, 10]),
     leaves: leaves_for(:ruby, front: [3], back: [3, 8])
       + leaves_for(:sunny, front: [13, 15], back: [12, 14])
       + leaves_for(:skye, front: [14, 17], back: [0, 10]),
@@ -141,7 +154,7 @@ pub const puzzles: List<Puzzle> = [
     blurb: "Seven faces, four ladybugs and fourteen leaves. Take your time.",
     design: seven_in_a_cluster,
     par: 19,
-    starts: [13, 14, 9, 20],
+    starts: perches_on([13, 14, 9, 20]),
     leaves: leaves_for(:ruby, front: [15], back: [6, 9])
       + leaves_for(:sunny, back: [0, 5, 7, 10])
       + leaves_for(:skye, front: [8, 9, 13, 16])

@@ -24,11 +24,21 @@ test "every leaf has a panel to itself, on the strip, and a ladybug to match" {
     for leaf in puzzle.leaves {
       expect puzzle.leaves.count(other => other.panel == leaf.panel) == 1
       expect 0 <= leaf.panel.triangle < puzzle.strip().triangles.size
-      expect Int(leaf.ladybug) < puzzle.starts.size
+      expect puzzle.starts.any(perch => perch.ladybug == leaf.ladybug)
     }
   }
 }
 
 test "no two puzzles share a title, which is what their scores are kept under" {
   expect Set.of(puzzles.map(puzzle => puzzle.title)).size == puzzles.size
+}
+
+test "each puzzle can be copied into the workshop, and every paper there is one of theirs" {
+  for puzzle in puzzles {
+    expect puzzle.layout().start() == puzzle.start()
+    expect Set.of(puzzle.layout().leaves()) == Set.of(puzzle.leaves)
+    expect puzzle.layout().paper.triangle_count == puzzle.strip().triangles.size
+  }
+
+  expect Set.of(puzzles.map(puzzle => puzzle.layout().paper)) == Set.of(Paper.all)
 }
