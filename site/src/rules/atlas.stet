@@ -45,15 +45,15 @@ fn hops_in(hexagon: Hexagon, move: Move, leaves: [Leaf]) -> List<Hop> {
   hops
 }
 
-fn landing(perch: Perch, hops: [Hop]) -> Perch {
-  hops.first_where(hop => hop.from == perch)?.to else perch
+// Where this move leaves the ladybug.
+pub fn Exit.landing(self, perch: Perch) -> Perch {
+  @hops.first_where(hop => hop.from == perch)?.to else perch
 }
 
 pub fn Exit.moves_any(self, perches: [Perch]) -> Bool { @hops.any(hop => perches.has(hop.from)) }
 
-// Where this move leaves the ladybugs.
 pub fn Exit.carry(self, perches: [Perch]) -> List<Perch> {
-  perches.map(perch => landing(perch, @hops))
+  perches.map(perch => @landing(perch))
 }
 
 pub fn Folding.shows_all(self, perches: [Perch]) -> Bool {

@@ -1,10 +1,11 @@
+import random
 import ./design { Design }
 import ./hexagon { Hexagon, Pinch }
 import ./ladybugs { Ladybug, Leaf, Position, every_move }
 import ./layout { Layout, Paper }
 import ./pat { Pat }
 import ./puzzles { Puzzle }
-import ./strip { Face, Panel }
+import ./strip { Face, Panel, Side }
 
 // All 64 designs that have from three to seven faces.
 pub fn every_design() -> List<Design> {
@@ -79,6 +80,40 @@ pub fn layout_of(paper: Paper, placings: [Placing]) -> Layout {
     for name in placing.leaves.words() {
       leaf = Leaf { ladybug: placing.ladybug, panel: panel_named(name) }
       layout.add_leaf(leaf) catch _ { panic("{name} was refused") }
+    }
+  }
+
+  layout
+}
+
+// The layouts of the ticket's cases 7 and 8.
+pub const longest_par: List<Placing> = [
+  Placing { ladybug: :ruby, on: 12, leaves: "F6 F10 F11 F17 B13" },
+  Placing { ladybug: :sunny, on: 16, leaves: "F4 F8 F9 F14 B7" },
+  Placing { ladybug: :skye, on: 15, leaves: "F1 F15 F18 F21 B11" },
+  Placing { ladybug: :plum, on: 17, leaves: "F5 F13 F16 F19 F20" },
+]
+
+pub const widest_search: List<Placing> = [
+  Placing { ladybug: :ruby, on: 12, leaves: "F19 B9 B13 B16 B17" },
+  Placing { ladybug: :sunny, on: 14, leaves: "F8 F9 B2 B7 B11" },
+  Placing { ladybug: :skye, on: 8, leaves: "F1 F4 F18 B5 B19" },
+  Placing { ladybug: :plum, on: 13, leaves: "F2 F16 B10 B20 B21" },
+]
+
+pub fn every_panel(paper: Paper) -> List<Panel> {
+  List.filled_by(2 * paper.triangle_count, i => Panel { triangle: i / 2, side: Side.all[i % 2] })
+}
+
+// Any ladybugs anywhere, with leaves anywhere.
+pub fn random_layout(paper: Paper, seed: u32) -> Layout {
+  var dice = random.new(seed), layout = Layout(paper)
+  panels = every_panel(paper)
+  for ladybug in Ladybug.all {
+    if dice.below(3) == 0 { continue }
+    layout.seat(ladybug, dice.below(paper.triangle_count))
+    for _ in 0..dice.below(8) {
+      layout.add_leaf(Leaf { ladybug, panel: panels[dice.below(panels.size)] }) catch _ {}
     }
   }
 
