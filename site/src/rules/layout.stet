@@ -1,4 +1,5 @@
 // What makes a homemade puzzle the one that it is: its paper, its ladybugs and their leaves.
+import codec
 import ./design {
   Design, five_faces, four_faces, seven_in_a_cluster, seven_in_a_fan, six_faces, three_faces,
 }
@@ -136,4 +137,26 @@ pub fn Layout.remove_leaf(edit self, panel: Panel) {
   claim @owners == (old @owners).with_item_at(number_of(panel), none)
 
   @owners[number_of(panel)] = none
+}
+
+// A text that no other layout has. Links and saves hold it, so it mustn't change. Its bytes are the
+// paper, the seats and then the owners, with 0 for none.
+pub fn Layout.code(self) -> Text {
+  seats = @seats.map(seat => if seat is some(triangle) { u8(triangle + 1) } else { 0 })
+  owners = @owners.map(owner => if owner is some(ladybug) { u8(Int(ladybug) + 1) } else { 0 })
+  codec.base64_with([u8(Int(@paper))] + seats + owners, codec.base64_url_safe)
+}
+
+// The layout that has this code, if any has.
+pub fn Layout.read(code: Str) -> Layout? {
+  bytes = try codec.from_base64_exact(code, codec.base64_url_safe)
+  if bytes.size < 5 or bytes[5..].any(byte => byte > Ladybug.all.size) { return none }
+  paper = try Paper.all.get(bytes[0])
+  seats = [read_seat(bytes[1]), read_seat(bytes[2]), read_seat(bytes[3]), read_seat(bytes[4])]
+  owners = bytes[5..].map(byte => Ladybug.all.get(Int(byte) - 1))
+  if keeps_the_limits(paper, seats, owners) { Layout { paper, seats, owners } } else { none }
+}
+
+fn read_seat(byte: u8) -> Int? {
+  if byte == 0 { none } else { Int(byte) - 1 }
 }

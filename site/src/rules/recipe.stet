@@ -1,0 +1,36 @@
+// All that it takes to make a homemade puzzle again, and the part of a link that carries it.
+import codec
+import crc
+import unicode
+import ./layout { Layout }
+
+pub const max_name_length = 40
+pub const default_name = "My puzzle"
+
+pub type Name = Text where 1 <= it.char_count() <= max_name_length
+
+// The name that this typing gives, or none if it's too long.
+pub fn name_from(typed: Str) -> Name? {
+  trimmed = unicode.trim(typed)
+  Name.of(if trimmed.is_empty() { default_name } else { trimmed })
+}
+
+pub data Recipe { layout: Layout, name: Name }
+
+// What follows a link's `#`. The checksum has a fixed length, so a link that's cut short never
+// passes, and it ends in a letter or a digit, which a chat program won't take for punctuation.
+pub fn Recipe.fragment(self) -> Text {
+  body = "{@layout.code()}.{codec.base64_with(@name, codec.base64_url_safe)}"
+  "puzzle={body}.{codec.hex(crc.crc32(0, body).be_bytes())}"
+}
+
+pub fn Recipe.read(fragment: Str) -> Recipe? {
+  // Whatever is opened is a recipe whose own link is this very one.
+  claim if result is some(recipe) { recipe.fragment() == fragment }
+
+  (code, rest) = (try fragment.strip_prefix("puzzle=")).cut('.')
+  (spelling, _) = (try rest).cut('.')
+  bytes = try codec.from_base64_exact(spelling, codec.base64_url_safe)
+  recipe = Recipe { layout: try Layout.read(code), name: try name_from(try bytes.utf8()) }
+  if recipe.fragment() == fragment { recipe } else { none }
+}
