@@ -5,25 +5,25 @@ import ./play
 import ./rules/game { Game, Progress }
 import ./rules/puzzles { Puzzle, puzzles }
 
-// Games go by title, as scores do. `latest` is the one that was last changed.
+// Games go by their puzzles' keys, as scores do. `latest` is the one that was last changed.
 data Saves { games: Map<Text, Progress> = Map(), latest: Text? = none }
 Saves is Json
 
 live saved = storage.slot("games", Saves {}, on.outside_change: play.load_games())
 
 pub fn load(puzzle: Puzzle) -> Game {
-  Game.resume(puzzle, @saved.value.games.get(puzzle.title) else Progress {})
+  Game.resume(puzzle, @saved.value.games.get(puzzle.key()) else Progress {})
 }
 
 pub fn save(game: Game) {
-  (title, progress) = (game.puzzle.title, game.progress())
+  (key, progress) = (game.puzzle.key(), game.progress())
   @saved.change(it => {
-    it.games[title] = progress
-    it.latest = title
+    it.games[key] = progress
+    it.latest = key
   })
 }
 
 // The puzzle that was last played, unless it was won.
 pub fn unfinished() -> Int? {
-  puzzles.find_where(puzzle => @saved.value.latest == puzzle.title and not load(puzzle).is_won())
+  puzzles.find_where(puzzle => @saved.value.latest == puzzle.key() and not load(puzzle).is_won())
 }

@@ -1,13 +1,15 @@
-// The puzzles, from the easiest to the hardest.
+// What a puzzle is, and the twelve, from the easiest to the hardest.
 import ./design {
   Design, five_faces, four_faces, seven_in_a_cluster, seven_in_a_fan, six_faces, three_faces,
 }
 import ./hexagon { fold }
 import ./ladybugs { Ladybug, Leaf, Perch, Position }
 import ./layout { Layout, Paper }
+import ./recipe { Recipe }
 import ./strip { Panel, Strip }
+import ./verdict { judge }
 
-// `par` is the fewest moves that will gather the ladybugs.
+// `par` is the fewest moves that will gather the ladybugs. Only a homemade puzzle has a recipe.
 pub data Puzzle {
   title: Text,
   blurb: Text,
@@ -15,7 +17,31 @@ pub data Puzzle {
   par: Int,
   starts: List<Perch>,
   leaves: List<Leaf>,
+  recipe: Recipe? = none,
 }
+
+// The puzzle that a recipe makes, or none if it has no par.
+pub fn Puzzle.homemade(recipe: Recipe) -> Puzzle? {
+  layout = recipe.layout
+  :par(par) = judge(layout) else return none
+  Puzzle {
+    title: recipe.name,
+    blurb: "",
+    design: layout.paper.design(),
+    par,
+    starts: layout.perches(),
+    leaves: layout.leaves(),
+    recipe,
+  }
+}
+
+// What its game and its best score are saved under. The twelve go by title, so that they can be
+// reordered, and a homemade puzzle goes by its layout, since its name could be anything.
+pub fn Puzzle.key(self) -> Text {
+  if @recipe is some(recipe) { key_for(recipe.layout) } else { @title }
+}
+
+pub fn key_for(layout: Layout) -> Text { "homemade:{layout.code()}" }
 
 pub fn Puzzle.strip(self) -> Strip { fold(@design).0 }
 

@@ -1,3 +1,4 @@
+import ./helpers { Placing, layout_of }
 import ./solver { solve }
 
 // The pars were worked out by a separate search, so this checks the solver as well.
@@ -41,4 +42,22 @@ test "each puzzle can be copied into the workshop, and every paper there is one 
   }
 
   expect Set.of(puzzles.map(puzzle => puzzle.layout().paper)) == Set.of(Paper.all)
+}
+
+test "a homemade copy has the same par, and a key of its own whatever it's called" {
+  for puzzle in puzzles {
+    made = Puzzle.homemade(Recipe { layout: puzzle.layout(), name: "First Fold" })
+      else panic("{puzzle.title} has no par")
+    expect made.par == puzzle.par and made.start() == puzzle.start()
+    expect made.key() == key_for(puzzle.layout()) and puzzles.all(it => it.key() != made.key())
+    expect puzzle.key() == puzzle.title
+  }
+}
+
+test "a layout with no par makes no puzzle" {
+  ruby = Placing { ladybug: :ruby, on: 1 }
+  apart = [ruby, Placing { ladybug: :sunny, on: 2 }, Placing { ladybug: :skye, on: 3 }]
+  for layout in [Layout(:three), layout_of(:three, [ruby]), layout_of(:three, apart)] {
+    expect Puzzle.homemade(Recipe { layout, name: "No par" }) is none
+  }
 }
