@@ -1,6 +1,10 @@
 import icons { Icon }
+import router
 import storage
+import widgets/toasts
 import ./commands
+import ./homemade
+import ./links
 import ./play
 import ./saves
 import ./scores
@@ -8,13 +12,14 @@ import ./views/brief { Brief }
 import ./views/face_map { FaceMap }
 import ./views/help { Help }
 import ./views/mirror { Mirror }
+import ./views/my_puzzles { MyPuzzles }
 import ./views/picker { Picker }
 import ./views/printout { Printout }
 import ./views/stage { Stage }
 import ./views/unrolled { Unrolled }
 
-// No handler can save anything, other than through these two.
-claim never uses Storage.set except [saves.save, scores.record]
+// No handler can save anything, other than through these.
+claim never uses Storage.set except [saves.save, scores.record, homemade.add]
 
 // Even they can't forge a score with a slot of their own, a plain write or the browser's own API.
 // That leaves `set_if_unchanged`, which is how a slot saves, so only the tests watch that.
@@ -26,6 +31,12 @@ type Sheet = help | printout
 
 view Page() {
   var sheet: Sheet? = none
+
+  task follow_link {
+    restart on router.fragment()
+
+    if links.follow() { @sheet = none }
+  }
 
   <div class="page dark" class.won={play.game.is_won()} on.keydown={commands.hear(event)}>
     <header class="masthead">
@@ -46,6 +57,7 @@ view Page() {
         <Stage/>
         <div class="guides"><Mirror/><FaceMap/></div>
       </div>
+      <MyPuzzles/>
       <Unrolled/>
     </main>
     match @sheet {
@@ -53,5 +65,6 @@ view Page() {
       some(:printout) => <Printout puzzle={play.game.puzzle} on.close={@sheet = none}/>
       none => {}
     }
+    <toasts.ToastList/>
   </div>
 }

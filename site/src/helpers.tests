@@ -2,8 +2,10 @@ import test_tabs { BrowserTab, css, wait }
 import ./rules/game { Game }
 import ./rules/hexagon { Pinch }
 import ./rules/ladybugs { Ladybug, Leaf, Move, Perch }
+import ./rules/layout { Layout }
 import ./rules/plane { Outline, Point, polar }
 import ./rules/puzzles { Puzzle, puzzles }
+import ./rules/recipe { Name, Recipe }
 import ./rules/strip { Face, Panel, Tip }
 
 // Presses a button for each letter: A pinches up, V pinches down and T turns the paper over.
@@ -121,4 +123,24 @@ pub fn outline_in(tab: BrowserTab, selector: Str) -> Outline {
 
 pub fn coincide(one: Outline, another: Outline) -> Bool {
   Tip.all.all(tip => one.at(tip).distance(another.at(tip)) < 0.01)
+}
+
+pub fn link_to(layout: Layout, name: Name) -> Text { "/#{Recipe { layout, name }.fragment()}" }
+
+// The layout of the ticket's case 3, which is puzzle 12 without Skye's leaf on F17.
+pub fn thinned_garden() -> Layout {
+  var layout = puzzles[11].layout()
+  layout.remove_leaf(Panel { triangle: 16, side: :front })
+  layout
+}
+
+// The title, the moves, the par and the best score.
+pub fn standing(tab: BrowserTab) -> Text { text_of(tab, "#title, #moves, #par, #best") }
+
+// Each name in "My puzzles", with its stars.
+pub fn my_puzzles(tab: BrowserTab) -> Text { text_of(tab, "#my-puzzles :is(.name, .stars)") }
+
+// All that the browser has saved.
+pub fn everything_saved(tab: BrowserTab) -> List<(Text, Text?)> {
+  tab.stored_keys(:local).sorted().map(key => (key, tab.stored(:local, key)))
 }

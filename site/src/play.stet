@@ -1,11 +1,13 @@
 // The game that's being played.
+import ./homemade
 import ./motion { Motion }
 import ./rules/game { Game }
 import ./rules/grip { Grip, grip_at }
 import ./rules/ladybugs { Move }
 import ./rules/news { advice, report }
 import ./rules/plane { Point }
-import ./rules/puzzles { puzzles }
+import ./rules/puzzles { Puzzle, puzzles }
+import ./rules/recipe { Recipe }
 import ./rules/solver { solve }
 import ./saves
 import ./scores
@@ -19,9 +21,21 @@ fn greeting(opened: Game) -> Text {
   "Tap a glowing corner to pinch, or push it toward the center."
 }
 
-// Every puzzle has its own game, so looking at another one loses nothing.
-var games = puzzles.map(puzzle => saves.load(puzzle))
-pub var puzzle_index = saves.unfinished() else scores.first_unsolved() else 0
+fn first_games() -> List<Game> {
+  var playable = copy puzzles
+  if saves.latest() is some(key) and homemade.find(key) is some(latest) { playable.push(latest) }
+  playable.map(puzzle => saves.load(puzzle))
+}
+
+// The puzzle that was last played, unless it was won.
+fn unfinished(among: [Game]) -> Int? {
+  among.find_where(it => saves.latest() == it.puzzle.key() and not it.is_won())
+}
+
+// Every puzzle has its own game, so looking at another one loses nothing. After the twelve's comes
+// that of the homemade puzzle that was opened last, and the others wait in the saves.
+var games = first_games()
+pub var puzzle_index = unfinished(@games) else scores.first_unsolved() else 0
 var message = greeting(@games[@puzzle_index])
 
 pub var hinted: Move? = none
@@ -47,7 +61,7 @@ pub live is_stranded = @solution is none
 pub live is_celebrating = @game.is_won() and motion.current is none
 
 // These are tried after every event in every page test.
-tested claim @games.size == puzzles.size
+tested claim @games.size == puzzles.size + @games.count(it => it.puzzle.recipe is not none)
   and every i, puzzle in puzzles { @games[i].puzzle == puzzle }
 
 tested claim if @hinted is some(move) { @solution?.first() == move }
@@ -117,11 +131,28 @@ pub fn open_puzzle(index: Int) {
   motion.hold(none)
 }
 
+// Opens a homemade puzzle. Returns false, and changes nothing, if it has no par.
+pub fn open_homemade(recipe: Recipe) -> Bool {
+  puzzle = Puzzle.homemade(recipe) else return false
+  @games.truncate(puzzles.size)
+  @games.push(saves.load(puzzle))
+  open_puzzle(puzzles.size)
+  true
+}
+
+// The same, but it's also listed, and becomes the one that was last played.
+pub fn add_homemade(recipe: Recipe) -> Bool {
+  if not open_homemade(homemade.listed(recipe.layout) else recipe) { return false }
+  homemade.add(@game.puzzle)
+  saves.save(@game)
+  true
+}
+
 // Takes up the games as another tab has left them, so that the next move here doesn't erase its
 // own.
 pub fn load_games() {
   before = copy @game
-  @games = puzzles.map(puzzle => saves.load(puzzle))
+  @games = @games.map(it => saves.load(it.puzzle))
   if @game != before { open_puzzle(@puzzle_index) }
 }
 

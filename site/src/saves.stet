@@ -3,7 +3,7 @@ import json { Json }
 import storage
 import ./play
 import ./rules/game { Game, Progress }
-import ./rules/puzzles { Puzzle, puzzles }
+import ./rules/puzzles { Puzzle }
 
 // Games go by their puzzles' keys, as scores do. `latest` is the one that was last changed.
 data Saves { games: Map<Text, Progress> = Map(), latest: Text? = none }
@@ -23,7 +23,5 @@ pub fn save(game: Game) {
   })
 }
 
-// The puzzle that was last played, unless it was won.
-pub fn unfinished() -> Int? {
-  puzzles.find_where(puzzle => @saved.value.latest == puzzle.key() and not load(puzzle).is_won())
-}
+// The key of the puzzle that was last played.
+pub fn latest() -> Text? { @saved.value.latest }

@@ -9,7 +9,9 @@ live saved = storage.slot("scores", none_yet())
 // Only this file can call this, which is how the claim in app.stet tells this slot from any other.
 fn none_yet() -> Scores { Scores() }
 
-pub fn best(puzzle: Puzzle) -> Int? { @saved.value.best.get(puzzle.key()) }
+pub fn best(puzzle: Puzzle) -> Int? { best_under(puzzle.key()) }
+
+pub fn best_under(key: Str) -> Int? { @saved.value.best.get(key) }
 
 pub fn first_unsolved() -> Int? { puzzles.find_where(puzzle => best(puzzle) is none) }
 

@@ -1,5 +1,5 @@
 .brief, .intro, .scoreboard { display: grid; gap: 0.8rem; align-content: start }
-.brief h2 { font-size: 1.7rem; line-height: 1.15 }
+.brief h2 { font-size: 1.7rem; line-height: 1.15; white-space: pre-wrap; overflow-wrap: anywhere }
 .goal { color: var(--gold); font-size: 0.9rem; font-weight: 600 }
 .blurb { color: var(--muted-foreground) }
 

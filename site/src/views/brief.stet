@@ -11,10 +11,13 @@ pub view Brief() {
   <section class="brief">
     <div class="intro">
       <hgroup>
-        <p class="note">"Puzzle {play.puzzle_index + 1} · {play.game.chart.faces().size} faces"</p>
+        <p class="note">
+          if @puzzle.recipe is none { "Puzzle {play.puzzle_index + 1}" } else { "Homemade" }
+          " · {play.game.chart.faces().size} faces"
+        </p>
         <h2 id="title">{@puzzle.title}</h2>
       </hgroup>
-      <p class="blurb">{@puzzle.blurb}</p>
+      if @puzzle.recipe is none { <p class="blurb">{@puzzle.blurb}</p> }
       <p class="goal">"Get every ladybug onto the top face."</p>
     </div>
     <ul class="roster">

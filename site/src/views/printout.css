@@ -1,6 +1,6 @@
 .printout { width: min(64rem, 96vw); max-width: none }
 .printout header { display: flex; flex-wrap: wrap; gap: 0.5rem; align-items: center }
-.printout h2 { flex: 1 1 14rem; font-size: 1.3rem }
+.printout h2 { flex: 1 1 14rem; font-size: 1.3rem; white-space: pre-wrap; overflow-wrap: anywhere }
 .printout :global(#sheet) { max-height: 58dvh; margin: 0.6rem 0; border-radius: 0.3rem; background: white; color: #1d1719 }
 
 .fold-line { stroke: #555; stroke-width: 0.012; stroke-dasharray: 0.09 0.06 }
