@@ -27,6 +27,7 @@
 h1, h2, h3, p { margin: 0 }
 h1, h2, h3 { font-family: var(--font-heading) }
 .note { color: var(--muted-foreground); font-size: 0.85rem }
+dialog.confirm { overflow-wrap: anywhere }
 button.gold { background: var(--gold); color: #14261c; font-weight: 600 }
 button.gold:hover { background: #ffe49b }
 

@@ -1,6 +1,7 @@
 import icons { Icon }
 import router
 import storage
+import widgets/dialog
 import widgets/toasts
 import ./commands
 import ./homemade
@@ -19,13 +20,16 @@ import ./views/stage { Stage }
 import ./views/unrolled { Unrolled }
 
 // No handler can save anything, other than through these.
-claim never uses Storage.set except [saves.save, scores.record, homemade.add]
+claim never uses Storage.set except [saves.save, scores.record, homemade.add, homemade.remove]
 
 // Even they can't forge a score with a slot of their own, a plain write or the browser's own API.
 // That leaves `set_if_unchanged`, which is how a slot saves, so only the tests watch that.
 claim before storage.slot(key) { key != "scores" or scores.none_yet called }
 claim before Storage.set(_, key, _) { key != "scores" }
 claim never uses Storage.set except [Storage.set, Storage.set_if_unchanged]
+
+// A puzzle only leaves the list when the player has said yes.
+claim before homemade.remove(_) { dialog.confirm returned true }
 
 type Sheet = help | printout
 
@@ -65,6 +69,7 @@ view Page() {
       some(:printout) => <Printout puzzle={play.game.puzzle} on.close={@sheet = none}/>
       none => {}
     }
+    <dialog.ConfirmDialog/>
     <toasts.ToastList/>
   </div>
 }

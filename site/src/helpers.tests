@@ -144,3 +144,11 @@ pub fn my_puzzles(tab: BrowserTab) -> Text { text_of(tab, "#my-puzzles :is(.name
 pub fn everything_saved(tab: BrowserTab) -> List<(Text, Text?)> {
   tab.stored_keys(:local).sorted().map(key => (key, tab.stored(:local, key)))
 }
+
+// The link that's on the clipboard, without the site's name.
+pub fn copied_link(tab: BrowserTab) -> Text {
+  link = tab.copied() else panic("nothing was copied")
+  (_, some(rest)) = link.cut_text("://") else panic("{link} isn't a whole link")
+  (_, some(path)) = rest.cut('/') else panic("{link} has no path")
+  "/{path}"
+}

@@ -1,11 +1,12 @@
 // The list of homemade puzzles, kept in the browser.
 import storage
+import ./play
 import ./rules/layout { Layout }
 import ./rules/puzzles { Puzzle, key_for }
 import ./rules/recipe { Recipe }
 import ./rules/shelf { Shelf }
 
-live saved = storage.slot("homemade", Shelf())
+live saved = storage.slot("homemade", Shelf(), on.outside_change: play.follow_list())
 
 pub live listings = @saved.value.listings()
 
@@ -20,3 +21,9 @@ pub fn find(key: Str) -> Puzzle? {
 }
 
 pub fn add(puzzle: Puzzle) { @saved.change(it => it.add(puzzle)) }
+
+// Its game and its best score stay saved, for when it's added again.
+pub fn remove(layout: Layout) {
+  @saved.change(it => it.remove(layout))
+  play.follow_list()
+}

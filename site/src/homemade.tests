@@ -77,3 +77,44 @@ test "with no room to save, homemade puzzles can still be played, and keep their
   tab.click("One")
   expect standing(tab) == "One | 1 | 2 | –"
 }
+
+test "Remove asks first, and a puzzle that's added again has its game and best score" {
+  link = link_to(puzzles[0].layout(), "Quick")
+  tab = open_tab(link)
+  play_out(tab, "AV")
+  tab.click("Play again")
+  play_out(tab, "T")
+  tab.click("Remove Quick")
+  tab.press("t")
+  tab.click("Cancel")
+  expect my_puzzles(tab) == "Quick | ★★★" and standing(tab) == "Quick | 1 | 2 | 2"
+  tab.click("Remove Quick")
+  tab.click("Remove")
+  expect my_puzzles(tab) == "" and standing(tab) == "First Fold | 0 | 2 | –"
+  tab.reload()
+  expect my_puzzles(tab) == "" and standing(tab) == "First Fold | 0 | 2 | –"
+  tab.visit(link)
+  expect my_puzzles(tab) == "Quick | ★★★" and standing(tab) == "Quick | 1 | 2 | 2"
+}
+
+test "only a tab that's showing a removed puzzle leaves it, for the first unsolved or puzzle 1" {
+  solved = each(2, 12)
+  one = open_tab(link_to(puzzles[0].layout(), "Doomed"))
+  entries = puzzles[..solved].map(puzzle => "\"{puzzle.title}\":{puzzle.par}")
+  one.store(:local, "scores", "\{\"best\":\{{entries.join(",")}}}")
+  another = open_tab(link_to(puzzles[1].layout(), "Kept"))
+  one.click("Pinch up")
+  one.click("Hint")
+  another.click("Remove Doomed")
+  another.click("Remove")
+  expect text_of(one, "#title") == puzzles[solved % 12].title and text_of(one, "#moves") == "0"
+  expect one.count(css(".hinted, .moving")) == 0 and my_puzzles(one) == "Kept | ☆☆☆"
+  expect text_of(another, "#title") == "Kept"
+}
+
+test "a tab that hears late of a puzzle's removal and return shows its new name" {
+  tab = open_tab(link_to(puzzles[0].layout(), "Old"))
+  play_out(tab, "T")
+  tab.store(:local, "homemade", (tab.stored(:local, "homemade") else "").replace("Old", "New"))
+  expect standing(tab) == "New | 1 | 2 | –"
+}

@@ -1,8 +1,13 @@
 // The links that carry homemade puzzles.
+import browser
 import router
 import widgets/toasts
 import ./play
 import ./rules/recipe { Recipe }
+
+pub fn address_of(recipe: Recipe) -> Text {
+  "{window.location.origin}{window.location.pathname}#{recipe.fragment()}"
+}
 
 // Opens the puzzle that's in the page's address, or says why not. Returns whether it opened one.
 pub fn follow() -> Bool {

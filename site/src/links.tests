@@ -1,6 +1,7 @@
 import test_tabs { css, open_tab, wait }
 import ./helpers {
-  everything_saved, face_in, link_to, my_puzzles, play_out, standing, text_of, thinned_garden,
+  copied_link, everything_saved, face_in, link_to, my_puzzles, play_out, standing, text_of,
+  thinned_garden,
 }
 import ./rules/helpers as layouts { Placing, layout_of, longest_par, widest_search }
 import ./rules/layout { Layout }
@@ -77,4 +78,22 @@ test "following the hints wins the longest puzzle in its par" {
 
   wait(3s)
   expect standing(tab) == "Long | 25 | 25 | 25" and text_of(tab, "#award") == "★★★"
+}
+
+test "a copied link has the layout and the name, and no moves or score" {
+  name = "<b>Zoë</b> & 🐞 #1?"
+  tab = open_tab(link_to(puzzles[0].layout(), name))
+  play_out(tab, "AV")
+  tab.click("Copy link")
+  expect tab.has_text(css(".toast"), "Link copied")
+  friend = open_tab(copied_link(tab), browser: "friend")
+  expect standing(friend) == "{name} | 0 | 2 | –"
+
+  // A row copies its own puzzle's link, and none of the twelve has one.
+  tab.visit(link_to(thinned_garden(), "Garden"))
+  expect text_of(tab, ".intro button") == "Copy link"
+  tab.click("Puzzle 2")
+  expect text_of(tab, ".intro button") == ""
+  tab.click("Copy link to {name}")
+  expect copied_link(tab) == link_to(puzzles[0].layout(), name)
 }

@@ -148,6 +148,17 @@ pub fn add_homemade(recipe: Recipe) -> Bool {
   true
 }
 
+// Leaves a puzzle that has been removed. If this tab missed that, the puzzle may be back already,
+// under another name.
+pub fn follow_list() {
+  showing = copy @game.puzzle.recipe else return
+  if homemade.listed(showing.layout) is some(recipe) and (recipe == showing or open_homemade(recipe)) {
+    return
+  }
+
+  open_puzzle(scores.first_unsolved() else 0)
+}
+
 // Takes up the games as another tab has left them, so that the next move here doesn't erase its
 // own.
 pub fn load_games() {

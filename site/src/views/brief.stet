@@ -4,6 +4,7 @@ import ../play
 import ../rules/ladybugs { Perch }
 import ../scores
 import ./art { LadybugArt, LeafArt }
+import ./copy_link { CopyLink }
 
 pub view Brief() {
   live puzzle = play.game.puzzle
@@ -17,7 +18,10 @@ pub view Brief() {
         </p>
         <h2 id="title">{@puzzle.title}</h2>
       </hgroup>
-      if @puzzle.recipe is none { <p class="blurb">{@puzzle.blurb}</p> }
+      match @puzzle.recipe {
+        some(recipe) => <div><CopyLink class="small" recipe={recipe}/></div>
+        none => <p class="blurb">{@puzzle.blurb}</p>
+      }
       <p class="goal">"Get every ladybug onto the top face."</p>
     </div>
     <ul class="roster">

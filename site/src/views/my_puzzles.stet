@@ -1,11 +1,15 @@
 // The list of homemade puzzles, each with the stars that it has earned.
+import icons { Icon }
+import widgets/dialog
 import widgets/toasts
 import ../homemade
 import ../play
 import ../rules/game { stars }
 import ../rules/puzzles { key_for }
+import ../rules/recipe { Recipe }
 import ../rules/shelf { Listing }
 import ../scores
+import ./copy_link { CopyLink }
 import ./picker { Stars }
 
 pub view MyPuzzles() {
@@ -19,6 +23,18 @@ pub view MyPuzzles() {
       </ul>
     }
   </section>
+}
+
+action ask_to_remove(recipe: Recipe) {
+  skip if running
+
+  is_sure = await dialog.confirm(
+    "Remove “{recipe.name}”?",
+    detail: "If you add it again, its game and best score will come back.",
+    accept: "Remove",
+    is_destructive: true,
+  )
+  if is_sure { homemade.remove(recipe.layout) }
 }
 
 view Row(listing: Listing) {
@@ -43,5 +59,13 @@ view Row(listing: Listing) {
       {listing.recipe.name}
     </button>
     <Stars earned={@earned}/>
+    <CopyLink class="ghost small" aria-label="Copy link to {listing.recipe.name}" recipe={listing.recipe}/>
+    <button
+      class="ghost small"
+      aria-label="Remove {listing.recipe.name}"
+      on.click={ask_to_remove(listing.recipe)}
+    >
+      <Icon name={icons.trash_2}/>"Remove"
+    </button>
   </li>
 }

@@ -1,0 +1,89 @@
+// Drives the built site in Chromium, for what a page test can't see: real time, and a clipboard
+// that refuses.
+import { spawn, spawnSync } from "node:child_process"
+import { once } from "node:events"
+import { mkdtempSync, readFileSync, rmSync } from "node:fs"
+import { createServer } from "node:http"
+import { tmpdir } from "node:os"
+import { extname, join } from "node:path"
+
+const types = { ".html": "text/html", ".js": "text/javascript", ".css": "text/css", ".svg": "image/svg+xml" }
+
+function serve(request, response) {
+  const path = new URL(request.url, "http://site").pathname.replace(/\/$/, "/index.html")
+  try {
+    const body = readFileSync(join(process.env.SITE, path))
+    response.writeHead(200, { "content-type": types[extname(path)] ?? "text/plain" }).end(body)
+  } catch {
+    response.writeHead(404).end()
+  }
+}
+
+// Runs `steps` with a tab, and then stops the browser and the server.
+export async function withTab(steps) {
+  const names = [process.env.CHROME_PATH, process.env.CHROME, "chromium", "chromium-browser", "google-chrome"]
+  const program = names.find(name => name && !spawnSync(name, ["--version"]).error)
+  if (!program) throw new Error("Chromium wasn't found")
+
+  const server = createServer(serve).listen(0, "127.0.0.1")
+  await once(server, "listening")
+  const origin = `http://127.0.0.1:${server.address().port}`
+  const profile = mkdtempSync(join(tmpdir(), "hexagon-"))
+  const flags = ["--headless", "--no-sandbox", "--disable-gpu", "--disable-background-networking",
+    "--remote-debugging-pipe", "--window-size=1280,900", `--user-data-dir=${profile}`]
+  const browser = spawn(program, flags, { stdio: ["ignore", "ignore", "ignore", "pipe", "pipe"], timeout: 120_000 })
+  const exited = once(browser, "exit")
+
+  const waiting = new Map()
+  let lastId = 0, unread = "", sessionId
+  browser.stdio[4].setEncoding("utf8").on("data", text => {
+    const messages = (unread + text).split("\0")
+    unread = messages.pop()
+    for (const message of messages.map(it => JSON.parse(it))) waiting.get(message.id)?.(message)
+  })
+
+  const send = (method, params = {}) => new Promise((resolve, reject) => {
+    waiting.set(++lastId, ({ result, error }) => error ? reject(new Error(error.message)) : resolve(result))
+    browser.stdio[3].write(JSON.stringify({ id: lastId, method, params, sessionId }) + "\0")
+  })
+
+  async function run(expression) {
+    const reply = await send("Runtime.evaluate", { expression, awaitPromise: true, returnByValue: true, userGesture: true })
+    if (reply.exceptionDetails) throw new Error(`${expression}: ${reply.exceptionDetails.exception.description}`)
+    return reply.result.value
+  }
+
+  const text = selector => run(`document.querySelector(${JSON.stringify(selector)})?.textContent`)
+
+  async function until(selector, wanted) {
+    for (let tries = 0; tries < 1000; tries++) {
+      if ((await text(selector))?.includes(wanted)) return
+      await new Promise(resolve => setTimeout(resolve, 20))
+    }
+
+    throw new Error(`${selector} has "${await text(selector)}", and not "${wanted}"`)
+  }
+
+  async function visit(path) {
+    await send("Page.navigate", { url: "about:blank" })
+    await send("Page.navigate", { url: origin + path })
+    await until("h1", "Hidden Faces")
+  }
+
+  const click = label => run(`[...document.querySelectorAll("button, [role=button]")]
+    .find(it => (it.ariaLabel ?? it.textContent).startsWith(${JSON.stringify(label)}))
+    .dispatchEvent(new MouseEvent("click", { bubbles: true }))`)
+
+  try {
+    const { targetId } = await send("Target.createTarget", { url: "about:blank" })
+    sessionId = (await send("Target.attachToTarget", { targetId, flatten: true })).sessionId
+    await send("Page.enable")
+    await steps({ origin, send, run, text, until, visit, click })
+  } finally {
+    sessionId = undefined
+    send("Browser.close")
+    await exited
+    server.close()
+    rmSync(profile, { recursive: true, force: true, maxRetries: 10 })
+  }
+}
