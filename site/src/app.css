@@ -4,13 +4,19 @@
 .page.won { overflow-anchor: none }
 
 .masthead, .table { display: grid; grid-template-columns: 18rem minmax(0, 1fr) minmax(19rem, 28%); gap: 1.5rem }
-.masthead { align-items: center; margin-bottom: 1rem }
+.masthead { grid-template-columns: auto minmax(0, 1fr) auto; gap: 0.8rem; align-items: center; margin-bottom: 1rem }
 .masthead h1 { font-size: 1.35rem; font-weight: 400 }
 .masthead em { color: var(--gold) }
 .extras { display: flex; justify-content: end }
+.extras button { padding-inline: 0.55rem }
 
 .guides { display: grid; gap: 1rem; align-content: start }
 .guides :global(h2) { font-size: 1.1rem }
+
+/* A small laptop has no room for the icons beside the row of puzzles. */
+@media (72rem <= width < 78rem) {
+  .extras :global(svg) { display: none }
+}
 
 /* On a tablet, the hexagon and its guides share the top, with the brief below. */
 @media (width < 72rem) {

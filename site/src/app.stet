@@ -4,6 +4,7 @@ import storage
 import widgets/dialog
 import widgets/toasts
 import ./commands
+import ./draft
 import ./homemade
 import ./links
 import ./play
@@ -18,9 +19,16 @@ import ./views/picker { Picker }
 import ./views/printout { Printout }
 import ./views/stage { Stage }
 import ./views/unrolled { Unrolled }
+import ./views/workshop { Workshop }
 
 // No handler can save anything, other than through these.
-claim never uses Storage.set except [saves.save, scores.record, homemade.add, homemade.remove]
+claim never uses Storage.set except [
+  saves.save,
+  scores.record,
+  homemade.add,
+  homemade.remove,
+  draft.save,
+]
 
 // Even they can't forge a score with a slot of their own, a plain write or the browser's own API.
 // That leaves `set_if_unchanged`, which is how a slot saves, so only the tests watch that.
@@ -31,7 +39,7 @@ claim never uses Storage.set except [Storage.set, Storage.set_if_unchanged]
 // A puzzle only leaves the list when the player has said yes.
 claim before homemade.remove(_) { dialog.confirm returned true }
 
-type Sheet = help | printout
+type Sheet = help | printout | workshop
 
 view Page() {
   var sheet: Sheet? = none
@@ -42,7 +50,13 @@ view Page() {
     if links.follow() { @sheet = none }
   }
 
-  <div class="page dark" class.won={play.game.is_won()} on.keydown={commands.hear(event)}>
+  // A dialog keeps its own keys, but not those that come once a control has lost the focus by being
+  // disabled.
+  <div
+    class="page dark"
+    class.won={play.game.is_won()}
+    on.keydown={if @sheet is none { commands.hear(event) }}
+  >
     <header class="masthead">
       <h1>"The Hexagon’s " <em>"Hidden Faces"</em></h1>
       <Picker/>
@@ -52,6 +66,9 @@ view Page() {
         </button>
         <button class="ghost" aria-label="Fold your own" on.click={@sheet = :printout}>
           <Icon name={icons.printer}/><span>"Fold your own"</span>
+        </button>
+        <button class="ghost" aria-label="Make your own" on.click={@sheet = :workshop}>
+          <Icon name={icons.pencil}/><span>"Make your own"</span>
         </button>
       </div>
     </header>
@@ -67,6 +84,7 @@ view Page() {
     match @sheet {
       some(:help) => <Help on.close={@sheet = none}/>
       some(:printout) => <Printout puzzle={play.game.puzzle} on.close={@sheet = none}/>
+      some(:workshop) => <Workshop on.close={@sheet = none}/>
       none => {}
     }
     <dialog.ConfirmDialog/>

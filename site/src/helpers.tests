@@ -1,8 +1,9 @@
 import test_tabs { BrowserTab, css, wait }
 import ./rules/game { Game }
+import ./rules/helpers { Placing }
 import ./rules/hexagon { Pinch }
 import ./rules/ladybugs { Ladybug, Leaf, Move, Perch }
-import ./rules/layout { Layout }
+import ./rules/layout { Layout, Paper }
 import ./rules/plane { Outline, Point, polar }
 import ./rules/puzzles { Puzzle, puzzles }
 import ./rules/recipe { Name, Recipe }
@@ -151,4 +152,38 @@ pub fn copied_link(tab: BrowserTab) -> Text {
   (_, some(rest)) = link.cut_text("://") else panic("{link} isn't a whole link")
   (_, some(path)) = rest.cut('/') else panic("{link} has no path")
   "/{path}"
+}
+
+// Opens the workshop, with a copy of one of the twelve.
+pub fn copy_puzzle(tab: BrowserTab, number: Int) {
+  tab.click("Puzzle {number}")
+  tab.click("Make your own")
+  tab.click(css(".copy"))
+}
+
+pub fn put_ladybug(tab: BrowserTab, ladybug: Ladybug, triangle: Int) {
+  for label in [ladybug.title, "Put {ladybug.title}", "F{triangle}"] { tab.click(label) }
+}
+
+// Taps each of these panels with the ladybug's leaf.
+pub fn tap_leaves(tab: BrowserTab, ladybug: Ladybug, panels: Str) {
+  tab.click(ladybug.title)
+  tab.click("Put a leaf")
+  for panel in panels.words() { tab.click(panel) }
+}
+
+pub fn choose_paper(tab: BrowserTab, paper: Paper) { tab.type("Paper", paper.name) }
+
+pub fn build(tab: BrowserTab, placings: [Placing]) {
+  for placing in placings {
+    put_ladybug(tab, placing.ladybug, placing.on)
+    tap_leaves(tab, placing.ladybug, placing.leaves)
+  }
+}
+
+pub fn judgment(tab: BrowserTab) -> Text { text_of(tab, "#judgment") }
+
+// The names of the workshop's panels that match a selector, with the fronts first.
+pub fn panels_with(tab: BrowserTab, selector: Str) -> Text {
+  tab.texts(css("[data-panel]{selector} .name")).join(" ")
 }

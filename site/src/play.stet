@@ -152,7 +152,8 @@ pub fn add_homemade(recipe: Recipe) -> Bool {
 // under another name.
 pub fn follow_list() {
   showing = copy @game.puzzle.recipe else return
-  if homemade.listed(showing.layout) is some(recipe) and (recipe == showing or open_homemade(recipe)) {
+  if homemade.listed(showing.layout) is some(recipe)
+      and (recipe == showing or open_homemade(recipe)) {
     return
   }
 

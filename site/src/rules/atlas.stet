@@ -52,9 +52,7 @@ pub fn Exit.landing(self, perch: Perch) -> Perch {
 
 pub fn Exit.moves_any(self, perches: [Perch]) -> Bool { @hops.any(hop => perches.has(hop.from)) }
 
-pub fn Exit.carry(self, perches: [Perch]) -> List<Perch> {
-  perches.map(perch => @landing(perch))
-}
+pub fn Exit.carry(self, perches: [Perch]) -> List<Perch> { perches.map(perch => @landing(perch)) }
 
 pub fn Folding.shows_all(self, perches: [Perch]) -> Bool {
   perches.all(perch => @tops.has(perch.triangle))

@@ -103,3 +103,24 @@ fn bounds(outlines: [Outline]) -> (Point, Point) {
 pub fn folding_order(strip: Strip) -> List<Face> {
   Face.all[2..strip.triangles.size / 3].reversed()
 }
+
+// Where the workshop draws each panel, and the size of the whole drawing. It has no tab, and runs
+// from left to right, or if it's upright, downward with the fronts on the left.
+pub fn spread_out(strip: Strip, is_upright: Bool) -> (List<(Panel, Outline)>, Point) {
+  (net, count) = (lay_flat(strip), strip.triangles.size)
+  is_backward = net.front[count - 1].outline.middle().x < net.front[0].outline.middle().x
+  outlines = (net.front[..count] + net.back[..count]).map(cell => cell.outline.moved(point => {
+    along = if is_backward { -point.x } else { point.x }
+    if is_upright { Point { x: point.y, y: along } } else { Point { x: along, y: point.y } }
+  }))
+
+  (corner, size) = bounds(outlines)
+  panels = List.filled_by(
+    2 * count,
+    i => (
+      Panel { triangle: i % count, side: Side.all[i / count] },
+      outlines[i].moved(point => point.minus(corner)),
+    ),
+  )
+  (panels, size)
+}

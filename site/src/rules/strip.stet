@@ -27,6 +27,9 @@ pub data Panel { triangle: Int, side: Side }
 
 pub fn Panel.reverse(self) -> Panel { Panel { triangle: @triangle, side: @side.other() } }
 
+// What the workshop calls it, such as "F1" for the first triangle's front.
+pub fn Panel.name(self) -> Text { "{if @side == :front { "F" } else { "B" }}{@triangle + 1}" }
+
 // A triangle's three corners, named for what's printed in them. A crease always brings a tip onto
 // one of its own kind, so wherever corners meet, flat or folded, they're all the same tip.
 pub type Tip = petals | seeds | rings

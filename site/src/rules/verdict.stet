@@ -27,6 +27,12 @@ pub fn Reach.has(self, ladybug: Ladybug, panel: Panel) -> Bool {
   @panels.get(ladybug) is some(met) and met.has(panel)
 }
 
+// Her panels in order along the strip, with the fronts first.
+pub fn Reach.panels_of(self, ladybug: Ladybug) -> List<Panel> {
+  met = @panels.get(ladybug) else return []
+  met.keys().sorted_by(panel => (Int(panel.side), panel.triangle))
+}
+
 pub fn Reach.is_idle(self, leaf: Leaf) -> Bool { not @has(leaf.ladybug, leaf.panel) }
 
 // Ladybugs never get in each other's way, so she can be followed by herself.

@@ -21,7 +21,13 @@ pub view CopyLink(recipe: Recipe, ...button) {
     <dialog.Dialog class="stack" aria-label="Copy the link" on.close={@shown = none}>
       <h2>"Copy the link"</h2>
       <p>"This browser wouldn’t copy it, so here it is to copy by hand."</p>
-      <textarea aria-label="Link" readonly autofocus value={link} on.mount={element.select()}></textarea>
+      <textarea
+        aria-label="Link"
+        readonly
+        autofocus
+        value={link}
+        on.mount={element.select()}
+      ></textarea>
       <button on.click={@shown = none}>"Close"</button>
     </dialog.Dialog>
   }

@@ -19,7 +19,9 @@ pub view MyPuzzles() {
       <p class="note">"There are none yet. Choose “Make your own”, or open a friend’s link."</p>
     } else {
       <ul>
-        for listing in homemade.listings key listing.recipe.layout.code() { <Row listing={listing}/> }
+        for listing in homemade.listings key listing.recipe.layout.code() {
+          <Row listing={listing}/>
+        }
       </ul>
     }
   </section>
@@ -59,7 +61,11 @@ view Row(listing: Listing) {
       {listing.recipe.name}
     </button>
     <Stars earned={@earned}/>
-    <CopyLink class="ghost small" aria-label="Copy link to {listing.recipe.name}" recipe={listing.recipe}/>
+    <CopyLink
+      class="ghost small"
+      aria-label="Copy link to {listing.recipe.name}"
+      recipe={listing.recipe}
+    />
     <button
       class="ghost small"
       aria-label="Remove {listing.recipe.name}"

@@ -68,4 +68,4 @@ view CellArt(cell: Cell, contents: Contents) {
 }
 
 // Words are placed apart from their panels, so that they're never upside down or mirrored.
-fn label_at(point: Point) -> Text { "translate({point.x} {point.y}) scale(0.01)" }
+pub fn label_at(point: Point) -> Text { "translate({point.x} {point.y}) scale(0.01)" }

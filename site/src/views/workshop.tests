@@ -1,0 +1,160 @@
+import test_tabs { BrowserTab, css, open_tab }
+import ../helpers {
+  Artwork, artwork_in, build, choose_paper, copied_link, copy_puzzle, face_in, judgment, my_puzzles,
+  panels_with, play_out, put_ladybug, standing, tap_leaves, text_of,
+}
+import ../rules/helpers as layouts { Placing, longest_par, widest_search }
+
+with test_tabs
+
+test "a puzzle for Plum alone is made from a blank strip" {
+  tab = open_tab("/")
+  tab.click("Make your own")
+  expect judgment(tab) == "Add a ladybug" and tab.is_disabled("Play it")
+  put_ladybug(tab, :plum, 1)
+  expect judgment(tab) == "Already gathered" and tab.is_disabled("Play it")
+  tab.click("B9")
+  expect judgment(tab) == "Par 1" and panels_with(tab, ".highlighted") == "B1 B8"
+  tap_leaves(tab, :plum, "F2")
+  expect panels_with(tab, ".idle") == "F2" and panels_with(tab, ":has(.tag)") == "F2"
+  tab.click("B1")
+  expect panels_with(tab, ".idle") == "" and panels_with(tab, ".highlighted") == "F1 F2 F9 B1 B3 B8"
+  expect text_of(tab, ".findings p")
+    == "Plum can be pressed against the panels in gold: F1, F2, F9, B1, B3, B8."
+  tab.click("Ruby")
+  expect panels_with(tab, ".highlighted") == ""
+  tab.click("Play it")
+  expect standing(tab) == "My puzzle | 0 | 1 | –" and text_of(tab, ".roster b") == "Plum"
+  play_out(tab, "T")
+  expect text_of(tab, "#award") == "★★★" and my_puzzles(tab) == "My puzzle | ★★★"
+}
+
+test "a new leaf replaces another ladybug's, and Undo gives hers back" {
+  tab = open_tab("/")
+  copy_puzzle(tab, 3)
+  expect judgment(tab) == "Par 5" and panels_with(tab, ".idle") == "F2 F9"
+  expect text_of(tab, "#idle")
+    == "Idle leaves, which never carry anyone: Ruby’s on F2, Sunny’s on F9."
+  tap_leaves(tab, :sunny, "B3")
+  expect artwork_in(tab, "[data-panel=B3]").leaves == [:sunny]
+  expect tab.attribute("B3", "aria-description") == "Sunny’s idle leaf"
+  expect judgment(tab) == "Can’t be gathered" and tab.is_disabled("Play it")
+  tab.click("Undo")
+  expect artwork_in(tab, "[data-panel=B3]").leaves == [:ruby] and judgment(tab) == "Par 5"
+}
+
+test "ladybugs can share a triangle, and one that's removed takes her leaves with her" {
+  tab = open_tab("/")
+  copy_puzzle(tab, 3)
+  put_ladybug(tab, :ruby, 5)
+  expect artwork_in(tab, "[data-panel=B5]").ladybugs == [:ruby, :sunny]
+  tab.click("Remove Ruby")
+  expect panels_with(tab, ":has(.kind-ruby)") == "" and tab.is_disabled("Remove Ruby")
+  expect panels_with(tab, ":has(.kind-sunny)") == "F5 F9 B5"
+  tap_leaves(tab, :ruby, "F1")
+  expect text_of(tab, "#refusal") == "Put Ruby on a triangle before giving her a leaf."
+  tab.click("Undo")
+  expect panels_with(tab, ":has(.leaf.kind-ruby)") == "F2 B3" and text_of(tab, "#refusal") == ""
+}
+
+// Each cell of the printout, and then its steps.
+fn printed(tab: BrowserTab) -> (List<Artwork>, Text) {
+  tab.click("Fold your own")
+  cells = List.filled_by(
+    44,
+    i => artwork_in(tab, "#sheet .{["front", "back"][i / 22]} [data-place='{i % 22}']"),
+  )
+  words = text_of(tab, "#sheet text, #steps li")
+  tab.click("Close")
+  (cells, words)
+}
+
+fn make_first_fold(tab: BrowserTab) {
+  tab.set_frame_rate(2)
+  copy_puzzle(tab, 12)
+  expect judgment(tab) == "Par 19"
+  tap_leaves(tab, :skye, "F17")
+  expect judgment(tab) == "Par 9"
+  tab.type("Name", "First Fold")
+  tab.click("Play it")
+  play_out(tab, "AAVAAVAVV")
+}
+
+test "a changed copy is won and printed by itself, and leaves the twelve alone" {
+  set_time_limit(120s)
+  tab = open_tab("/")
+  make_first_fold(tab)
+  expect text_of(tab, "#award") == "★★★" and face_in(tab, "#top") == :lotus
+  made = printed(tab)
+  tab.click("Next puzzle")
+  expect standing(tab) == "First Fold | 0 | 2 | –"
+  tab.click("Puzzle 12")
+  expect standing(tab) == "The Whole Garden | 0 | 19 | –"
+  var original = printed(tab)
+  expect original.0[16].leaves.pop() == :skye
+  expect made == original
+}
+
+test "a layout is one puzzle however it's built or named, and any other is another" {
+  set_time_limit(120s)
+  tab = open_tab("/")
+  make_first_fold(tab)
+  tab.click("Copy link")
+  link = copied_link(tab)
+  tab.click("Make your own")
+  tab.click("Start blank")
+  build(tab, [
+    Placing { ladybug: :plum, on: 21, leaves: "B12 F11 F7" },
+    Placing { ladybug: :skye, on: 10, leaves: "F14 F9 F10" },
+    Placing { ladybug: :ruby, on: 14, leaves: "B10 F16 B7" },
+    Placing { ladybug: :sunny, on: 15, leaves: "B11 B1 B8 B6" },
+  ])
+  tab.type("Name", "Other")
+  tab.click("Play it")
+  expect standing(tab) == "First Fold | 9 | 9 | 9" and my_puzzles(tab) == "First Fold | ★★★"
+
+  name = "<b>Zoë</b> & 🐞 #1?"
+  tab.click("Make your own")
+  tab.click("Copy “First Fold”")
+  tap_leaves(tab, :plum, "F7")
+  tab.type("Name", name)
+  tab.click("Play it")
+  expect standing(tab) == "{name} | 0 | 9 | –"
+  expect my_puzzles(tab) == "{name} | ☆☆☆ | First Fold | ★★★"
+  tab.click("Copy link")
+  expect standing(open_tab(copied_link(tab), browser: "fresh")) == "{name} | 0 | 9 | –"
+
+  tab.click("Remove First Fold")
+  tab.click("Remove")
+  expect my_puzzles(tab) == "{name} | ☆☆☆"
+  tab.visit(link)
+  expect standing(tab) == "First Fold | 9 | 9 | 9"
+}
+
+test "the largest layouts can be built, and get their verdicts" {
+  set_time_limit(120s)
+  (placings, verdict, idle) =
+    each((longest_par, "Par 25", "F5"), (widest_search, "Can’t be gathered", "B16"))
+  tab = open_tab("/")
+  tab.set_frame_rate(1)
+  tab.click("Make your own")
+  choose_paper(tab, :fan)
+  build(tab, placings)
+  expect judgment(tab) == verdict and panels_with(tab, ".idle") == idle
+  if verdict == "Par 25" {
+    tab.click("Play it")
+    play_out(tab, "AAVAAVAAVAAVAAVVVAAVAAVAA")
+    expect standing(tab) == "My puzzle | 25 | 25 | 25"
+  }
+}
+
+test "a name is trimmed, and one that's too long has to be shortened" {
+  tab = open_tab("/")
+  copy_puzzle(tab, 1)
+  tab.type("Name", "🐞".repeat(41))
+  expect text_of(tab, "#refusal") == "A name can have at most 40 characters."
+  expect judgment(tab) == "Par 2" and tab.is_disabled("Play it")
+  tab.type("Name", "  {"🐞".repeat(40)} ")
+  tab.click("Play it")
+  expect tab.count("Remove {"🐞".repeat(40)}") == 1 and text_of(tab, "#title") == "🐞".repeat(40)
+}
