@@ -50,13 +50,7 @@ view Page() {
     if links.follow() { @sheet = none }
   }
 
-  // A dialog keeps its own keys, but not those that come once a control has lost the focus by being
-  // disabled.
-  <div
-    class="page dark"
-    class.won={play.game.is_won()}
-    on.keydown={if @sheet is none { commands.hear(event) }}
-  >
+  <div class="page dark" class.won={play.game.is_won()} on.keydown={commands.hear(event)}>
     <header class="masthead">
       <h1>"The Hexagon’s " <em>"Hidden Faces"</em></h1>
       <Picker/>

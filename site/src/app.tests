@@ -1,5 +1,5 @@
 import test_tabs { BrowserTab, css, open_blank_tab, open_tab, wait }
-import ./helpers { face_in, ladybugs_in, leaves_in, play_out, text_of }
+import ./helpers { face_in, ladybugs_in, leaves_in, link_to, play_out, text_of, thinned_garden }
 
 with test_tabs
 
@@ -153,7 +153,7 @@ test "nothing is cut off at any width, in play, after a win or in a dialog" {
     tab.resize(width, 720)
     tab.click("Puzzle 12")
     expect_nothing_cut_off(tab)
-    for sheet in ["How to play", "Fold your own"] {
+    for sheet in ["How to play", "Fold your own", "Make your own"] {
       tab.click(sheet)
       expect_nothing_cut_off(tab)
       tab.click("Close")
@@ -163,6 +163,27 @@ test "nothing is cut off at any width, in play, after a win or in a dialog" {
     play_out(tab, "AV")
     expect_nothing_cut_off(tab)
     tab.click("Play again")
+  }
+}
+
+test "the widest name is never cut off, and the masthead's parts keep apart" {
+  set_time_limit(120s)
+  name = "W".repeat(40)
+  tab = open_tab(link_to(thinned_garden(), name))
+  for width in [320, 390, 736, 1152, 1248] {
+    tab.resize(width, 720)
+    expect_nothing_cut_off(tab)
+    expect not tab.overflows_horizontally(css("#title, #my-puzzles li"))
+    tiles = tab.bounding_boxes(css(".picker button"))
+    for part in tab.bounding_boxes(css("h1, .extras button")) {
+      expect tiles.all(tile => tile.y == tiles[0].y and not tile.overlaps(part))
+    }
+
+    for button in ["Fold your own", "Make your own", "Remove {name}"] {
+      tab.click(button)
+      expect_nothing_cut_off(tab)
+      tab.press("escape")
+    }
   }
 }
 
