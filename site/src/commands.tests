@@ -37,3 +37,11 @@ test "the keys rest while the help is open" {
   tab.press("t")
   expect text_of(tab, "#moves") == "1"
 }
+
+test "the help tells how to make, play, share and remove a puzzle" {
+  tab = open_tab("/")
+  tab.click("How to play")
+  for words in ["Make your own", "idle", "“Play it”", "“My puzzles”", "“Copy link”", "remove"] {
+    expect tab.has_text(css(".help"), words)
+  }
+}

@@ -58,6 +58,19 @@ pub view Help(on.close) {
       "and you can swipe the paper to do it."
     </p>
     <shortcuts.Sheet class="keys" commands={commands.all}/>
+    <h3>"Make your own"</h3>
+    <p>
+      "In the workshop, start blank on any paper, or copy the puzzle that’s showing. Choose a ladybug, "
+      "and tap a panel to put her or one of her five leaves there, or use the arrow keys and Enter. "
+      "Gold marks the panels that she can be pressed against, and a leaf of hers anywhere else is idle. "
+      "The workshop has its own Undo, and keeps your draft."
+    </p>
+    <p>
+      "Once it has a par, name it and choose “Play it”. It joins “My puzzles”, below the game, where "
+      "the same layout is only listed once. “Copy link” gives a link to send to a friend, which has "
+      "none of your moves or scores. If you remove a puzzle and add it again, its game and best score "
+      "come back."
+    </p>
   </dialog.Dialog>
 }
 
