@@ -47,6 +47,8 @@ view Page() {
   task follow_link {
     restart on router.fragment()
 
+    // The page may just have solved one large puzzle, so it draws breath before solving another.
+    await sleep(0s)
     if links.follow() { @sheet = none }
   }
 

@@ -30,7 +30,7 @@ export async function withTab(steps) {
   const origin = `http://127.0.0.1:${server.address().port}`
   const profile = mkdtempSync(join(tmpdir(), "hexagon-"))
   const flags = ["--headless", "--no-sandbox", "--disable-gpu", "--disable-background-networking",
-    "--remote-debugging-pipe", "--window-size=1280,900", `--user-data-dir=${profile}`]
+    "--disable-back-forward-cache", "--remote-debugging-pipe", "--window-size=1280,900", `--user-data-dir=${profile}`]
   const browser = spawn(program, flags, { stdio: ["ignore", "ignore", "ignore", "pipe", "pipe"], timeout: 120_000 })
   const exited = once(browser, "exit")
 
@@ -39,13 +39,19 @@ export async function withTab(steps) {
   browser.stdio[4].setEncoding("utf8").on("data", text => {
     const messages = (unread + text).split("\0")
     unread = messages.pop()
-    for (const message of messages.map(it => JSON.parse(it))) waiting.get(message.id)?.(message)
+    for (const message of messages.map(it => JSON.parse(it))) waiting.get(message.id ?? message.method)?.(message)
   })
 
-  const send = (method, params = {}) => new Promise((resolve, reject) => {
-    waiting.set(++lastId, ({ result, error }) => error ? reject(new Error(error.message)) : resolve(result))
-    browser.stdio[3].write(JSON.stringify({ id: lastId, method, params, sessionId }) + "\0")
+  // Waits for the reply that has this id, or for the event that has this name.
+  const hear = (key, what) => new Promise((resolve, reject) => {
+    waiting.set(key, ({ result, error }) => error ? reject(new Error(error.message)) : resolve(result))
+    setTimeout(() => reject(new Error(`Chromium didn't answer ${what}`)), 30_000).unref()
   })
+
+  function send(method, params = {}) {
+    browser.stdio[3].write(JSON.stringify({ id: ++lastId, method, params, sessionId }) + "\0")
+    return hear(lastId, `${method} ${JSON.stringify(params)}`)
+  }
 
   async function run(expression) {
     const reply = await send("Runtime.evaluate", { expression, awaitPromise: true, returnByValue: true, userGesture: true })
@@ -65,14 +71,19 @@ export async function withTab(steps) {
   }
 
   async function visit(path) {
-    await send("Page.navigate", { url: "about:blank" })
-    await send("Page.navigate", { url: origin + path })
+    for (const url of ["about:blank", origin + path]) {
+      await Promise.all([hear("Page.loadEventFired", url), send("Page.navigate", { url })])
+    }
+
     await until("h1", "Hidden Faces")
   }
 
-  const click = label => run(`[...document.querySelectorAll("button, [role=button]")]
-    .find(it => (it.ariaLabel ?? it.textContent).startsWith(${JSON.stringify(label)}))
-    .dispatchEvent(new MouseEvent("click", { bubbles: true }))`)
+  // It clicks from a timer, so that the browser counts the work as one of the page's own tasks.
+  const click = label => run(`{
+    const button = [...(document.querySelector("dialog") ?? document).querySelectorAll("button")]
+      .find(it => (it.ariaLabel ?? it.textContent) == ${JSON.stringify(label)})
+    new Promise(done => setTimeout(() => done(button.click())))
+  }`)
 
   try {
     const { targetId } = await send("Target.createTarget", { url: "about:blank" })
@@ -80,8 +91,7 @@ export async function withTab(steps) {
     await send("Page.enable")
     await steps({ origin, send, run, text, until, visit, click })
   } finally {
-    sessionId = undefined
-    send("Browser.close")
+    browser.kill()
     await exited
     server.close()
     rmSync(profile, { recursive: true, force: true, maxRetries: 10 })
