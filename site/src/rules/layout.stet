@@ -160,3 +160,5 @@ pub fn Layout.read(code: Str) -> Layout? {
 fn read_seat(byte: u8) -> Int? {
   if byte == 0 { none } else { Int(byte) - 1 }
 }
+
+pub proof fn code_reads_back(layout: Layout) { claim Layout.read(layout.code()) == layout }

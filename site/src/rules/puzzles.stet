@@ -4,24 +4,38 @@ import ./design {
 }
 import ./hexagon { fold }
 import ./ladybugs { Ladybug, Leaf, Perch, Position }
-import ./layout { Layout, Paper }
+import ./layout { Layout, Paper, code_reads_back }
 import ./recipe { Recipe }
+import ./solver { is_par }
 import ./strip { Panel, Strip }
 import ./verdict { judge }
 
 // `par` is the fewest moves that will gather the ladybugs. Only a homemade puzzle has a recipe.
-pub data Puzzle {
-  title: Text,
-  blurb: Text,
-  design: Design,
-  par: Int,
-  starts: List<Perch>,
-  leaves: List<Leaf>,
-  recipe: Recipe? = none,
+pub type Puzzle {
+  pub readonly title: Text,
+  pub readonly blurb: Text,
+  pub readonly design: Design,
+  pub readonly par: Int,
+  pub readonly starts: List<Perch>,
+  pub readonly leaves: List<Leaf>,
+  pub readonly recipe: Recipe? = none,
 }
+  // However a homemade puzzle arrives, it's the one that its recipe describes, and it can be won in
+  // its par and no fewer.
+  claim if @recipe is some(recipe) {
+    @title == recipe.name
+      and @design == recipe.layout.paper.design()
+      and @starts == recipe.layout.perches()
+      and @leaves == recipe.layout.leaves()
+      and @par > 0
+      and is_par(recipe.layout.start(), @leaves, @par)
+  }
 
 // The puzzle that a recipe makes, or none if it has no par.
 pub fn Puzzle.homemade(recipe: Recipe) -> Puzzle? {
+  claim (result is not none) == (judge(recipe.layout) is :par(_))
+  claim if result is some(puzzle) { puzzle.recipe == recipe }
+
   layout = recipe.layout
   :par(par) = judge(layout) else return none
   Puzzle {
@@ -46,6 +60,20 @@ pub fn key_for(layout: Layout) -> Text { "homemade:{layout.code()}" }
 pub fn Puzzle.strip(self) -> Strip { fold(@design).0 }
 
 pub fn Puzzle.start(self) -> Position { Position { hexagon: fold(@design).1, perches: @starts } }
+
+// Two homemade puzzles share a key just when they have the same layout.
+pub proof fn keys_go_by_layout(one: Layout, another: Layout) {
+  claim (key_for(one) == key_for(another)) == (one == another)
+
+  code_reads_back(one)
+  code_reads_back(another)
+}
+
+const no_title_is_a_key = puzzles.all(puzzle => not puzzle.key().starts_with("homemade:"))
+
+pub proof fn the_twelve_keep_their_keys(layout: Layout) {
+  claim no_title_is_a_key and key_for(layout).starts_with("homemade:")
+}
 
 // The puzzle as the workshop would have it.
 pub fn Puzzle.layout(self) -> Layout {

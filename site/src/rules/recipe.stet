@@ -2,7 +2,7 @@
 import codec
 import crc
 import unicode
-import ./layout { Layout }
+import ./layout { Layout, code_reads_back }
 
 pub const max_name_length = 40
 pub const default_name = "My puzzle"
@@ -33,4 +33,12 @@ pub fn Recipe.read(fragment: Str) -> Recipe? {
   bytes = try codec.from_base64_exact(spelling, codec.base64_url_safe)
   recipe = Recipe { layout: try Layout.read(code), name: try name_from(try bytes.utf8()) }
   if recipe.fragment() == fragment { recipe } else { none }
+}
+
+// A link opens exactly the layout and the name that it was made from.
+pub proof fn link_reads_back(recipe: Recipe) {
+  claim if Recipe.read(recipe.fragment()) is some(opened) { opened == recipe }
+  claim if name_from(recipe.name) == recipe.name { Recipe.read(recipe.fragment()) == recipe }
+
+  code_reads_back(recipe.layout)
 }

@@ -1,13 +1,22 @@
 // What the workshop says of a layout: whether it's a puzzle, and which of its leaves can be met.
 import ./atlas { Folding, atlas_of }
-import ./ladybugs { Ladybug, Leaf, Perch }
+import ./ladybugs { Ladybug, Leaf, Move, Perch }
 import ./layout { Layout }
-import ./solver { solve }
+import ./solver { gathers, is_par, solve }
 import ./strip { Panel }
 
 pub type Verdict = empty | gathered | impossible | par(Int)
 
 pub fn judge(layout: Layout) -> Verdict {
+  spec start = layout.start()
+  claim (result == :empty) == every ladybug: Ladybug { layout.seat_of(ladybug) is none }
+  claim match result {
+    :empty => true
+    :gathered => start.is_gathered()
+    :impossible => every moves: List<Move> { not gathers(start, moves, layout.leaves()) }
+    :par(par) => par > 0 and is_par(start, layout.leaves(), par)
+  }
+
   if layout.perches().is_empty() { return :empty }
   moves = solve(layout.start(), layout.leaves()) else return :impossible
   if moves.is_empty() { :gathered } else { :par(moves.size) }
