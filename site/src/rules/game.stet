@@ -5,6 +5,7 @@ import ./hexagon { Hexagon, Pinch }
 import ./ladybugs { Move, Position, touches_her_leaf }
 import ./pat { pierced }
 import ./puzzles { Puzzle }
+import ./solver { destination, gathers, is_par }
 import ./strip { Face, Strip }
 
 // A move, and the position that it was made from.
@@ -217,6 +218,28 @@ pub proof fn no_ladybug_jumps(game: Game, index: Int) {
       or (turn.move is :pinch(_)
         and touches_her_leaf(after.hexagon, game.puzzle.leaves, perch, after.perches[i].triangle))
   }
+}
+
+// No game of a homemade puzzle is won in fewer moves than its par.
+pub proof fn no_game_beats_par(game: Game) {
+  claim if game.puzzle.start() returns _ and game.puzzle.recipe is not none and game.is_won() {
+    game.move_count() >= game.puzzle.par
+  }
+
+  moves = game.progress().moves
+  moves_lead_there(game, moves, moves.size)
+  prove if game.is_won() { gathers(game.puzzle.start(), moves, game.puzzle.leaves) }
+  prove if game.puzzle.recipe is not none {
+    is_par(game.puzzle.start(), game.puzzle.leaves, game.puzzle.par)
+  }
+}
+
+proof fn moves_lead_there(game: Game, moves: [Move], count: Int) {
+  require moves == game.turns.map(turn => turn.move) and 0 <= count <= moves.size
+  claim destination(game.puzzle.start(), moves[..count], game.puzzle.leaves)
+    == some(position_after(count, game.turns, game.position))
+
+  if count > 0 { moves_lead_there(game, moves, count - 1) }
 }
 
 // Par earns three stars, up to twice par earns two, and any solution earns one.

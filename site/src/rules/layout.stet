@@ -69,10 +69,18 @@ pub fn Layout.owner_of(self, panel: Panel) -> Ladybug? { @owners[number_of(panel
 pub fn Layout.leaf_count(self, ladybug: Ladybug) -> Int { @owners.count(owner => owner == ladybug) }
 
 pub fn Layout.perches(self) -> List<Perch> {
+  claim every perch: Perch {
+    result.has(perch) == (@seat_of(perch.ladybug) == perch.triangle)
+  }
+
   Ladybug.all.filter_map(ladybug => Perch { ladybug, triangle: try @seat_of(ladybug) })
 }
 
 pub fn Layout.leaves(self) -> List<Leaf> {
+  claim every leaf: Leaf {
+    result.has(leaf) == (@has_panel(leaf.panel) and @owner_of(leaf.panel) == leaf.ladybug)
+  }
+
   var leaves = List<Leaf>()
   for number, owner in @owners {
     if owner is some(ladybug) { leaves.push(Leaf { ladybug, panel: panel_at(number) }) }

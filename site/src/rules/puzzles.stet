@@ -28,7 +28,7 @@ pub type Puzzle {
       and @starts == recipe.layout.perches()
       and @leaves == recipe.layout.leaves()
       and @par > 0
-      and is_par(recipe.layout.start(), @leaves, @par)
+      and is_par(Position { hexagon: fold(@design).1, perches: @starts }, @leaves, @par)
   }
 
 // The puzzle that a recipe makes, or none if it has no par.

@@ -1,5 +1,7 @@
 // Finds the fewest moves that gather the ladybugs, for pars, hints and spotting a dead end.
-import ./atlas { Exit, Folding, atlas_of, carries, has_every_move, is_true_atlas, knows_a_win }
+import ./atlas {
+  Exit, Folding, atlas_of, carries, has_every_move, has_only_moves, is_true_atlas, knows_a_win,
+}
 import ./ladybugs { Leaf, Move, Perch, Position }
 
 // Where these moves lead, or none if the layers refuse one of them.
@@ -41,16 +43,14 @@ pub fn solve(start: Position, leaves: [Leaf]) -> List<Move>? {
   }
 
   if search.next == search.visits.size { return none }
-  route = search.route_to(search.next)
-  if not replay(start, route, leaves).is_gathered() { panic("the search went astray") }
-  route
-}
-
-fn replay(start: Position, moves: [Move], leaves: [Leaf]) -> Position {
-  claim destination(start, moves, leaves) == some(result)
-
-  last = moves.last() else return copy start
-  replay(start, moves[..moves.size - 1], leaves).after(last, leaves) else panic("it won't open")
+  proof knows_a_win(
+    search.atlas,
+    leaves,
+    search.visits[search.next].folding,
+    search.position(search.next),
+  )
+  proof route_leads_there(search, start, leaves, search.next)
+  search.route_to(search.next)
 }
 
 // A position, as the numbers of its folding and its crowd. It's `depth` moves from the start, and
@@ -67,6 +67,91 @@ type Search {
   next: Int,
 }
 
+fn Search.new(start: Position, leaves: [Leaf]) -> Search {
+  claim result.is_from(start, leaves)
+
+  atlas = atlas_of(start.hexagon, leaves)
+  is_seen = List.filled_by(atlas.size, folding => folding == 0)
+  first = Visit { folding: 0, crowd: 0, depth: 0, from: 0, move: :turn_over }
+  Search { atlas, crowds: Set.of([start.perches]), is_seen: [is_seen], visits: [first], next: 0 }
+}
+
+fn Search.is_gathered(self, number: Int) -> Bool {
+  visit = @visits[number]
+  @atlas[visit.folding].shows_all(@crowds.key_at(visit.crowd))
+}
+
+fn Search.try_next(edit self) {
+  proved require @is_in_order() and @next < @visits.size
+  spec visit = old @visits[@next]
+  claim @is_in_order() and @extends(old self) and @next == old @next + 1
+  claim every exit in @atlas[visit.folding].exits { @has_taken(visit, exit) }
+
+  folding = @visits[@next].folding
+  for number in 0..@atlas[folding].exits.size {
+    invariant @is_in_order() and @extends(old self) and @next == old @next
+    invariant every taken in 0..number { @has_taken(visit, @atlas[folding].exits[taken]) }
+
+    @take_exit(number)
+  }
+
+  @next += 1
+}
+
+fn Search.take_exit(edit self, number: Int) {
+  proved require @is_in_order() and @next < @visits.size
+  claim @is_in_order() and @extends(old self) and @next == old @next
+  claim @has_taken(@visits[@next], @atlas[@visits[@next].folding].exits[number])
+
+  visit = copy @visits[@next]
+  exit = @atlas[visit.folding].exits[number]
+  var crowd = visit.crowd
+  if exit.moves_any(@crowds.key_at(crowd)) {
+    perches = exit.carry(@crowds.key_at(crowd))
+    crowd = @crowds.position(perches) else @crowds.size
+    if crowd == @crowds.size {
+      @crowds.put(perches)
+      @is_seen.push(List.filled(@atlas.size, false))
+    }
+  }
+
+  prove carries(exit, @crowds.key_at(visit.crowd), @crowds.key_at(crowd))
+  if @is_seen[crowd][exit.to] { return }
+  @is_seen[crowd][exit.to] = true
+  @visits.push(Visit {
+    folding: exit.to,
+    crowd,
+    depth: visit.depth + 1,
+    from: @next,
+    move: exit.move,
+  })
+}
+
+fn Search.route_to(self, number: Int) -> List<Move> {
+  proved require @is_in_order()
+  claim result == @route(number)
+
+  if number == 0 { return [] }
+  @route_to(@visits[number].from) + [@visits[number].move]
+}
+
+// The rest is the proof that the search is right. None of it runs.
+
+// Whether a visit is one exit on from the one that it names.
+spec fn Search.follows_on(self, visit: Visit) -> Bool {
+  from = @visits[visit.from]
+  visit.depth == from.depth + 1 and any exit in @atlas[from.folding].exits {
+    exit.move == visit.move
+      and exit.to == visit.folding
+      and carries(exit, @crowds.key_at(from.crowd), @crowds.key_at(visit.crowd))
+  }
+}
+
+fn Search.position(self, number: Int) -> Position {
+  visit = @visits[number]
+  Position { hexagon: @atlas[visit.folding].hexagon, perches: @crowds.key_at(visit.crowd) }
+}
+
 spec fn Search.is_in_order(self) -> Bool {
   0 <= @next <= @visits.size
     and @is_seen.size == @crowds.size
@@ -80,6 +165,9 @@ spec fn Search.is_in_order(self) -> Bool {
           any visit in @visits { visit.crowd == crowd and visit.folding == folding }
         }
       }
+    })
+    and (every number in 1..@visits.size {
+      0 <= @visits[number].from < number and @follows_on(@visits[number])
     })
     and (every later, visit in @visits {
       every earlier in 0..later { @visits[earlier].depth <= visit.depth }
@@ -161,20 +249,6 @@ proof fn no_win_is_passed(search: Search, start: Position, leaves: [Leaf], moves
   }
 }
 
-fn Search.new(start: Position, leaves: [Leaf]) -> Search {
-  claim result.is_from(start, leaves)
-
-  atlas = atlas_of(start.hexagon, leaves)
-  is_seen = List.filled_by(atlas.size, folding => folding == 0)
-  first = Visit { folding: 0, crowd: 0, depth: 0, from: 0, move: :turn_over }
-  Search { atlas, crowds: Set.of([start.perches]), is_seen: [is_seen], visits: [first], next: 0 }
-}
-
-fn Search.is_gathered(self, number: Int) -> Bool {
-  visit = @visits[number]
-  @atlas[visit.folding].shows_all(@crowds.key_at(visit.crowd))
-}
-
 // Whether this is that search, with no more than visits and crowds added.
 spec fn Search.extends(self, earlier: Search) -> Bool {
   @atlas == earlier.atlas
@@ -185,60 +259,37 @@ spec fn Search.extends(self, earlier: Search) -> Bool {
     }
 }
 
-fn Search.try_next(edit self) {
-  proved require @is_in_order() and @next < @visits.size
-  spec visit = old @visits[@next]
-  claim @is_in_order() and @extends(old self) and @next == old @next + 1
-  claim every exit in @atlas[visit.folding].exits { @has_taken(visit, exit) }
+spec fn Search.route(self, number: Int) -> [Move] {
+  decreases max(number, 0)
 
-  folding = @visits[@next].folding
-  for number in 0..@atlas[folding].exits.size {
-    invariant @is_in_order() and @extends(old self) and @next == old @next
-    invariant every taken in 0..number { @has_taken(visit, @atlas[folding].exits[taken]) }
-
-    @take_exit(number)
-  }
-
-  @next += 1
+  if not (0 < number < @visits.size and 0 <= @visits[number].from < number) { return [] }
+  @route(@visits[number].from) + [@visits[number].move]
 }
 
-fn Search.take_exit(edit self, number: Int) {
-  proved require @is_in_order() and @next < @visits.size
-  claim @is_in_order() and @extends(old self) and @next == old @next
-  claim @has_taken(@visits[@next], @atlas[@visits[@next].folding].exits[number])
+proof fn route_leads_there(search: Search, start: Position, leaves: [Leaf], number: Int) {
+  require leaves.size <= Size.max_items()
+  require search.is_from(start, leaves) and 0 <= number < search.visits.size
+  claim destination(start, search.route(number), leaves) == some(search.position(number))
+  claim search.route(number).size == search.visits[number].depth
+  decreases number
 
-  visit = copy @visits[@next]
-  exit = @atlas[visit.folding].exits[number]
-  var crowd = visit.crowd
-  if exit.moves_any(@crowds.key_at(crowd)) {
-    perches = exit.carry(@crowds.key_at(crowd))
-    crowd = @crowds.position(perches) else @crowds.size
-    if crowd == @crowds.size {
-      @crowds.put(perches)
-      @is_seen.push(List.filled(@atlas.size, false))
+  if number == 0 { return }
+  visit = search.visits[number]
+  from = search.visits[visit.from]
+  route_leads_there(search, start, leaves, visit.from)
+  prove every exit in search.atlas[from.folding].exits {
+    if exit.to == visit.folding
+        and carries(exit, search.position(visit.from).perches, search.position(number).perches) {
+      search.position(visit.from).after(exit.move, leaves) == some(search.position(number))
     }
+  } by {
+    has_only_moves(
+      search.atlas,
+      leaves,
+      from.folding,
+      exit,
+      search.position(visit.from),
+      search.position(number),
+    )
   }
-
-  prove carries(exit, @crowds.key_at(visit.crowd), @crowds.key_at(crowd))
-  if @is_seen[crowd][exit.to] { return }
-  @is_seen[crowd][exit.to] = true
-  @visits.push(Visit {
-    folding: exit.to,
-    crowd,
-    depth: visit.depth + 1,
-    from: @next,
-    move: exit.move,
-  })
-}
-
-fn Search.route_to(self, number: Int) -> List<Move> {
-  claim result.size == max(@visits[number].depth, 0)
-
-  var moves = List<Move>(), at = number
-  for _ in 0..@visits[number].depth {
-    moves.push(@visits[at].move)
-    at = @visits[at].from
-  }
-
-  moves.reversed()
 }
