@@ -37,7 +37,6 @@ fn folding_of(take hexagon: Hexagon, leaves: [Leaf], edit found: Set<Hexagon>) -
 
   var exits = List<Exit>()
   for tried, move in every_move {
-    invariant (old found.keys()).is_prefix_of(found.keys())
     invariant every exit in exits { is_true_exit(exit, hexagon, found.keys(), leaves) }
     invariant every earlier in every_move[..tried] {
       moved(hexagon, earlier) is none or any exit in exits { exit.move == earlier }
@@ -171,7 +170,6 @@ pub proof fn has_every_move(
   }
 
   to = from.after(move, leaves) else return
-  prove moved(from.hexagon, move) == some(to.hexagon)
   prove every i, perch in from.perches {
     to.perches[i] == stepped(from.hexagon, move, perch, leaves)
   }
@@ -181,8 +179,6 @@ pub proof fn has_every_move(
     prove every perch: Perch {
       taken.landing(perch) == stepped(from.hexagon, move, perch, leaves)
     }
-
-    prove carries(taken, from.perches, to.perches)
   }
 }
 

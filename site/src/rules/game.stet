@@ -228,7 +228,6 @@ pub proof fn no_game_beats_par(game: Game) {
 
   moves = game.progress().moves
   moves_lead_there(game, moves, moves.size)
-  prove if game.is_won() { gathers(game.puzzle.start(), moves, game.puzzle.leaves) }
   prove if game.puzzle.recipe is not none {
     is_par(game.puzzle.start(), game.puzzle.leaves, game.puzzle.par)
   }

@@ -4,7 +4,7 @@ import ./design {
 }
 import ./hexagon { fold }
 import ./ladybugs { Ladybug, Leaf, Perch, Position }
-import ./layout { Layout, Paper, code_reads_back }
+import ./layout { Layout, Paper }
 import ./recipe { Recipe }
 import ./solver { is_par }
 import ./strip { Panel, Strip }
@@ -64,9 +64,6 @@ pub fn Puzzle.start(self) -> Position { Position { hexagon: fold(@design).1, per
 // Two homemade puzzles share a key just when they have the same layout.
 pub proof fn keys_go_by_layout(one: Layout, another: Layout) {
   claim (key_for(one) == key_for(another)) == (one == another)
-
-  code_reads_back(one)
-  code_reads_back(another)
 }
 
 const no_title_is_a_key = puzzles.all(puzzle => not puzzle.key().starts_with("homemade:"))

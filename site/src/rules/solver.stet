@@ -89,6 +89,7 @@ fn Search.try_next(edit self) {
 
   folding = @visits[@next].folding
   for number in 0..@atlas[folding].exits.size {
+    // The search only grows, so an exit that has been taken stays taken.
     invariant @is_in_order() and @extends(old self) and @next == old @next
     invariant every taken in 0..number { @has_taken(visit, @atlas[folding].exits[taken]) }
 
