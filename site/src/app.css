@@ -8,10 +8,13 @@
 .masthead h1 { font-size: 1.35rem; font-weight: 400 }
 .masthead em { color: var(--gold) }
 .extras { display: flex; justify-content: end }
-.extras button { padding-inline: 0.55rem }
 
 .guides { display: grid; gap: 1rem; align-content: start }
 .guides :global(h2) { font-size: 1.1rem }
+
+@media (width >= 72rem) {
+  .extras button { padding-inline: 0.55rem }
+}
 
 /* A small laptop has no room for the icons beside the row of puzzles. */
 @media (72rem <= width < 78rem) {

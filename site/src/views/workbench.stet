@@ -88,6 +88,7 @@ pub view Workbench(layout: Layout, reach: Reach, chosen: Ladybug, on.pick: Panel
           points={triangle_points}
           transform={placement(outline)}
           role="button"
+          data-allow-double-press=""
           tabindex={if panel == @cursor { 0 } else { -1 }}
           aria-label={panel.name()}
           aria-description={contents(ladybugs, owner, is_idle, is_highlighted)}

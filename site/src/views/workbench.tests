@@ -54,8 +54,7 @@ test "a puzzle is made and won by taps on a small phone" {
   expect is_in_sight(tab, css("#refusal"))
     and panels_with(tab, ":has(.leaf.kind-ruby)") == "F1 F4 F8 B5 B18"
 
-  // Scrolling brings B18 to where B2 was, and a tap there at once would be taken for a double one.
-  wait(1s)
+  // Scrolling brings B18 to where B2 was, and the tap there isn't to be taken for a double one.
   tab.tap("B18")
   expect judgment(tab) == "Par 11" and text_of(tab, "#refusal") == ""
   for part in [css("#judgment"), "Ruby", "Put a leaf", css(".workshop footer")] {
@@ -90,6 +89,16 @@ test "on a small phone, every panel of every paper is big enough, and takes its 
     tab.tap(panel.name())
     expect tab.is_focused(panel.name())
     expect panels_with(tab, ":has(.ladybug)") == "F{panel.triangle + 1} B{panel.triangle + 1}"
+  }
+}
+
+test "on a phone that's held sideways, a refusal and the verdict show as the strip is tapped" {
+  set_time_limit(120s)
+  tab = open_phone()
+  tab.resize(844, 390)
+  for label in ["Make your own", "Put a leaf", "F1"] { tab.tap(label) }
+  for box in tab.bounding_boxes(css("#refusal, #judgment")) {
+    expect box.height > 0.0 and box.y + box.height <= 390.0
   }
 }
 
@@ -162,4 +171,14 @@ test "no key in the workshop reaches the game, even once Undo has disabled itsel
   expect tab.value("Name") == "tavzhR"
   press_all(tab, "escape t")
   expect text_of(tab, "#moves") == "3"
+}
+
+// A toast can be reached while a dialog is open, though it's outside it.
+test "nor does a key reach the game from a toast that's over the workshop" {
+  set_time_limit(120s)
+  tab = open_phone()
+  tab.visit("/#damaged")
+  tab.click("Make your own")
+  tab.press_in(css(".toast button"), "t")
+  expect tab.is_focused(css(".toast button")) and text_of(tab, "#moves") == "0"
 }

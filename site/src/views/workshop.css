@@ -1,4 +1,4 @@
-.workshop { width: min(64rem, 96vw); max-width: none; height: 54rem; padding: 1rem 1.2rem 0; overscroll-behavior: contain; scroll-padding-block: 8rem }
+.workshop { width: min(64rem, 96vw); max-width: none; height: 54rem; padding: 1rem 1.2rem 0; overscroll-behavior: contain; scroll-padding-block: 0 6rem }
 .workshop[open] { display: flex; flex-direction: column; gap: 0.5rem }
 .workshop > *, .workshop > :global(svg) { flex: none; margin-block: 0 }
 header { display: flex; align-items: center; justify-content: space-between }
@@ -22,20 +22,16 @@ h2 { font-size: 1.5rem }
 .workshop > .naming { display: flex; gap: 0.6rem; align-items: center; margin-top: auto }
 .naming input { flex: 0 1 24rem; min-width: 0 }
 
-.workshop > footer { gap: 0.4rem; margin: 0; padding: 0.6rem 0 0.9rem; border-top: 1px solid var(--border) }
+.workshop > footer { position: sticky; bottom: 0; gap: 0.4rem; margin: 0; padding: 0.6rem 0 0.9rem; border-top: 1px solid var(--border) }
 #refusal { flex: 1 0 100%; color: #ffb3a3 }
 #refusal:empty { position: absolute }
 #judgment { flex: 1; font: 700 1.3rem var(--font-heading); white-space: nowrap }
 #judgment.playable { color: var(--gold) }
 
-/* The tools and the verdict stay in sight while the strip scrolls, if that leaves it some room. */
+/* The verdict stays in sight while the strip scrolls, and so do the tools if that leaves it room. */
 @media (height >= 30rem) {
+  .workshop { scroll-padding-block: 8rem }
   .toolbox { position: sticky; top: -1rem }
-  footer { position: sticky; bottom: 0 }
-}
-
-@media (height < 30rem) {
-  .workshop { scroll-padding-block: 0 }
 }
 
 @media (width < 46rem) {
