@@ -26,7 +26,7 @@ You can also make your own, and send it to a friend.
 It's written in Stet, whose pages are experimental. It has been tried only in Chromium.
 
     stet run --watch    # serves it at http://127.0.0.1:8080
-    stet test           # runs the tests, which take a few minutes and need Chromium
+    stet test --scripts # runs the tests, which take some ten minutes and need Chromium
     stet prove          # proves the claims
     stet release        # writes the site to site/dist
 
@@ -89,10 +89,15 @@ break it, and the first four rules below hold all through any game, whatever is 
 | No move is made from a position that's won. | No game has such a move, even one that's read back or brought back by Undo. A won game has no handles or rides, and a press can't take hold of its paper. | That the page draws no handle, arrow or live button for a move, and that the paper stays still. |
 | The printed strip has the model's face order. | Each cell of the printout, front and back, is given the face that the model has on that panel. The tab carries the one panel that it's glued over. | Which side of the tab has that panel, the cells' shapes, and the drawing of their faces, leaves and ladybugs. A test folds each puzzle's printout by its own steps, and gets the hexagon on screen, layer for layer. Nobody has yet folded one from real paper. |
 | Undo and Restart go back. | Restart takes back every move, and at no moves changes nothing. After a Restart that took any, Undo leaves the game and its map exactly as they were. A move ends that offer, and otherwise Undo takes back just the last move. Neither changes the map. | That the buttons and keys act on the puzzle that's showing, that neither touches the best score, and what the status line says. |
-| A best score is only ever the count of moves of a game that was won. | A game is won just when every ladybug's triangle is on top of its pat. A score can be added to `Scores` only for such a game. It's that game's count, under its title, and no score gets worse. No other slot has the key "scores", and nothing writes that key by `Storage.set` or the browser's own API, even while saving a game. | That `saves.save` and `scores.record` don't write that key by calling `Storage.set_if_unchanged` themselves, which the claims can't tell from a slot's own save. That the slot stores just what it's given, that every win is recorded, and the stars. Scores that are already in the browser are taken on trust. |
+| A best score is only ever the count of moves of a game that was won. | A game is won just when every ladybug's triangle is on top of its pat. A score can be added to `Scores` only for such a game. It's that game's count, under its puzzle's key, and no score gets worse. No other slot has the key "scores", and nothing writes that key by `Storage.set` or the browser's own API, even while saving a game. | That the five functions that may save don't write that key by calling `Storage.set_if_unchanged` themselves, which the claims can't tell from a slot's own save. That the slot stores just what it's given, that every win is recorded, and the stars. Scores that are already in the browser are taken on trust. |
 | A reload loses nothing. | Whatever is read back, the game that's made from it keeps the first four rules. | That every change is saved, and comes back as it was, in this tab or another. That goes for the offer to take back a Restart too. |
-| Hints and dead ends are right. | The moves that the solver gives are all allowed, and gather the ladybugs. | That no way is shorter, that a dead end has no way at all, and each par. That the page shows the solver's answer. |
+| Hints and dead ends are right. | The moves that the solver gives are all allowed, and gather the ladybugs. No way is shorter, and if it gives none, there is none. | The pars that are written for the twelve. That the page shows the solver's answer. |
 | The map grows as faces are found. | A new map has just Daisy and Clover. A move adds its new top and bottom faces to those found, and no others. | Reading those two faces off the paper, the links, and the small faces. |
+| Every homemade puzzle that can be played can be won in its par and no fewer. | No homemade `Puzzle` can exist, whether it comes from the workshop, a link or the saved list, unless it has its layout's paper, ladybugs and leaves, some allowed moves gather them in its par, and no fewer do. No game of one is won in less. Every layout whose verdict is a par makes a puzzle, and "Can't be gathered" is only said when no moves would. | That the page shows that verdict and that par. The stars in "My puzzles" go by the par that was saved with the name, which is taken on trust. |
+| A game or best score belongs only to the puzzle that it was played on. | Two homemade puzzles have the same key just when they have the same layout, and none has the key of one of the twelve. A score only goes under its own puzzle's key. | That games are saved and loaded by that key, and scores read by it. That the order of building makes no difference to a layout. |
+| A link opens exactly the puzzle that it was copied from, or none. | The text after a link's `#` reads back as the same layout and name, if the name is trimmed. Any text that's accepted is exactly the link of what it opens. | That a link is refused if it's cut anywhere, or has one character lost, added or changed. Worse damage gets past its CRC-32 about once in four billion times. Copying, following the address, and that a refusal saves nothing. |
+| The workshop keeps its limits. | In every layout, all is on the strip, a panel has at most one leaf, and a ladybug has at most five, or none if she's absent. A leaf is refused just when it would break those last two, and that changes nothing. A name has 1 to 40 characters. | The highlights and idle marks, trimming, Undo, the draft, and what taps and keys do. |
+| "My puzzles" lists a layout once, under its first name. | Adding a puzzle changes no name that's listed, and removing one takes off no other. None is removed without a yes. | The order, and what each tab then shows. |
 
 The proofs stop at the drawing, and say nothing about a call that panics. They take a puzzle's start
 as given: which face each panel gets, and where its ladybugs begin, are only tested. So are the
@@ -109,6 +114,14 @@ This is how far the tests go:
   faces, and at each step of a best solution, the hexagon, mirror, arrows and buttons. The unfolded
   strip is read cell by cell for three puzzles. These tests read elements and where they're put, and
   not pixels, so a wrong color or shape would get past them.
+- **Hundreds of random layouts on each paper:** the verdict, against a search that folds the paper at
+  each step, and the highlights, against one that looks at which panels touch.
+- **The workshop:** every panel of each paper is read back, and tapped at 320 × 568. One puzzle is made
+  and won by taps, and again by keyboard alone.
+- **The largest puzzles,** in the built site: test/largest.mjs fails if a verdict, a hint or a link
+  takes two seconds, or the page freezes for half of one. Its searches go through up to 114,000
+  positions, which is the most that hill climbing found, and no layout has more than 171,072. The
+  longest freeze that it has seen is about a quarter of a second, as the page loads.
 - **Phones and themes:** that nothing is cut off from 320 pixels up, that a tap may slip, that no
   ladybug hides a leaf, and that stars and pinches can be told apart without color. No test turns on
   a high-contrast theme.
@@ -124,10 +137,12 @@ This is how far the tests go:
 
 | In site/src | What it has |
 |-|-|
-| rules/ | Plain types and functions, with most of the claims. Start with strip, pat, hexagon and ladybugs. |
-| play.stet, motion.stet, saves.stet, scores.stet, commands.stet | The page's state, and what changes it. The claims about saving are in app.stet, scores.stet and rules/best.stet. |
+| rules/ | Plain types and functions, with most of the claims. Start with strip, pat, hexagon and ladybugs, and for homemade puzzles, layout. |
+| play.stet, motion.stet, saves.stet, scores.stet, commands.stet, draft.stet, homemade.stet, links.stet | The page's state, and what changes it. The claims about saving are in app.stet, scores.stet and rules/best.stet. |
 | views/ | The drawing, with a style sheet beside each file. |
 
-The page uses Stet's look, icons, dialogs and shortcuts. It leaves two parts that might have fitted.
-extra/undo keeps only earlier values, and the game also needs each move, to count it and play it
-backward. extra/gestures pans and zooms, while a drag here follows one pointer along a fixed line.
+The page uses Stet's look, icons, dialogs, toasts, shortcuts and list keys, and extra/undo in the
+workshop. It leaves three parts that might have fitted. The game doesn't use extra/undo, which keeps
+only earlier values, since it also needs each move, to count it and play it backward. extra/gestures
+pans and zooms, while a drag here follows one pointer along a fixed line. Tabs each show a panel of
+their own, while the workshop's ladybugs all work on one strip.
