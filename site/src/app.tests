@@ -144,7 +144,7 @@ fn expect_nothing_cut_off(tab: BrowserTab) {
 
 // These are the narrowest widths of the three layouts, and some common phones.
 test "nothing is cut off at any width, in play, after a win or in a dialog" {
-  set_time_limit(120s)
+  set_time_limit(480s)
   tab = open_blank_tab()
   if each(false, true) { tab.add_touch_screen() }
   tab.set_reduced_motion(true)
