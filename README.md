@@ -95,7 +95,7 @@ break it, and the first four rules below hold all through any game, whatever is 
 | The map grows as faces are found. | A new map has just Daisy and Clover. A move adds its new top and bottom faces to those found, and no others. | Reading those two faces off the paper, the links, and the small faces. |
 | Every homemade puzzle that can be played can be won in its par and no fewer. | No homemade `Puzzle` can exist, whether it comes from the workshop, a link or the saved list, unless it has its layout's paper, ladybugs and leaves, some allowed moves gather them in its par, and no fewer do. No game of one is won in less. Every layout whose verdict is a par makes a puzzle, and "Can't be gathered" is only said when no moves would. | That the page shows that verdict and that par. The stars in "My puzzles" go by the par that was saved with the name, which is taken on trust. |
 | A game or best score belongs only to the puzzle that it was played on. | Two homemade puzzles have the same key just when they have the same layout, and none has the key of one of the twelve. A score only goes under its own puzzle's key. | That games are saved and loaded by that key, and scores read by it. That the order of building makes no difference to a layout. |
-| A link opens exactly the puzzle that it was copied from, or none. | The text after a link's `#` reads back as the same layout and name, if the name is trimmed. Any text that's accepted is exactly the link of what it opens. | That a link is refused if it's cut anywhere, or has one character lost, added or changed. Worse damage gets past its CRC-32 about once in four billion times. Copying, following the address, and that a refusal saves nothing. |
+| A link opens exactly the puzzle that it was copied from, or none. | The text after a link's `#` reads back as the same layout and name, if the name is trimmed. That a text which is accepted is exactly the link of what it opens is checked on every call. | That a link is refused if it's cut anywhere, or has one character lost, added or changed. Worse damage gets past its CRC-32 about once in four billion times. Copying, following the address, and that a refusal saves nothing. |
 | The workshop keeps its limits. | In every layout, all is on the strip, a panel has at most one leaf, and a ladybug has at most five, or none if she's absent. A leaf is refused just when it would break those last two, and that changes nothing. A name has 1 to 40 characters. | The highlights and idle marks, trimming, Undo, the draft, and what taps and keys do. |
 | "My puzzles" lists a layout once, under its first name. | Adding a puzzle changes no name that's listed, and removing one takes off no other. None is removed without a yes. | The order, and what each tab then shows. |
 

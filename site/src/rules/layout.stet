@@ -33,9 +33,16 @@ pub fn Paper.design(self) -> Design {
 // `seats` has each ladybug's triangle, and `owners` has whose leaf is on each panel. So a panel
 // holds one leaf, and a layout doesn't depend on the order in which it was built.
 pub type Layout { pub readonly paper: Paper, seats: [Int?; 4], owners: List<Ladybug?> }
-  claim keeps_the_limits(@paper, @seats, @owners)
+  // Everything is on the strip. A ladybug has at most five leaves, and none unless she's there too.
+  claim @owners.size == 2 * @paper.triangle_count
+  claim every seat in @seats {
+    if seat is some(triangle) { 0 <= triangle < @paper.triangle_count }
+  }
+  claim every ladybug: Ladybug {
+    @owners.count(owner => owner == ladybug) <= if @seats[Int(ladybug)] is none { 0 } else { 5 }
+  }
 
-// Everything is on the strip. A ladybug has at most five leaves, and none unless she's there too.
+// The test for a layout that comes from outside.
 fn keeps_the_limits(paper: Paper, seats: [Int?; 4], owners: [Ladybug?]) -> Bool {
   owners.size == 2 * paper.triangle_count and Ladybug.all.all(ladybug => {
     count = owners.count(owner => owner == ladybug)

@@ -41,4 +41,8 @@ pub proof fn link_reads_back(recipe: Recipe) {
   claim if name_from(recipe.name) == recipe.name { Recipe.read(recipe.fragment()) == recipe }
 
   code_reads_back(recipe.layout)
+
+  // Neither part has a dot, so the link is cut where it was joined.
+  (code, spelling) = (recipe.layout.code(), codec.base64_with(recipe.name, codec.base64_url_safe))
+  prove not code.has('.') and not spelling.has('.')
 }
