@@ -10,6 +10,7 @@ You can also make your own, and send it to a friend.
 - **Turn it over** by swiping the paper, or press T. That counts as a move too.
 - **A ladybug steps across** when the underside folds her against a leaf of her color. The mirror
   shows who would go, and the map shows the faces found so far.
+- **Go back to a face** by tapping it on the map, or with Tab and then Enter or Space.
 - **Par** is the fewest moves possible, and earns three stars. Up to twice par earns two. Undo and
   hints are free.
 - **A win ends the game.** Nothing then makes a move, shifts the paper or offers to. Undo, Restart and
@@ -29,6 +30,22 @@ It's written in Stet, whose pages are experimental. It has been tried only in Ch
     stet test --scripts # runs the tests, which take some ten minutes and need Chromium
     stet prove          # proves the claims
     stet release        # writes the site to site/dist
+
+## Trips by the map
+
+- **Any found face can be chosen,** unless it's on top or the game is won. A "?" can't. Trips work in a
+  dead end, and in homemade puzzles.
+- **A trip takes the fewest moves** that bring that face to the top. Where ways tie, the first move in
+  which they differ decides: ▲, then ▼, then turning over. The ladybugs have no say in the way. They
+  ride as usual, and may get stranded.
+- **A trip that gathers the ladybugs stops there,** even short of its face, since a win ends the game.
+  It's scored like any win, and the focus goes to "Next puzzle".
+- **A face tells its cost,** as in "Go to Clover: 3 moves", under the pointer, with the keyboard's focus
+  and to a screen reader. That's the cost of the whole way, so it never gives away a win.
+- **It happens at once,** and the paper shows just its last move. Each move is counted, and Undo takes
+  them back one at a time. The focus stays on the face, and the page doesn't scroll.
+- **The status line** gives the moves that were made and the face on top, as in "▲, Turn over, ▼. Clover
+  is on top." It then names each ladybug who stepped across, once, even if she stepped back again.
 
 ## Homemade puzzles
 
