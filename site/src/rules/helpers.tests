@@ -1,7 +1,8 @@
 import random
 import ./design { Design }
+import ./game { Game }
 import ./hexagon { Hexagon, Pinch }
-import ./ladybugs { Ladybug, Leaf, Position, every_move }
+import ./ladybugs { Ladybug, Leaf, Move, Position, every_move }
 import ./layout { Layout, Paper }
 import ./pat { Pat }
 import ./puzzles { Puzzle }
@@ -54,6 +55,27 @@ pub fn every_position(puzzle: Puzzle) -> List<Position> {
   }
 
   found.into_list()
+}
+
+// A game for each position that a player can reach.
+pub fn every_game(puzzle: Puzzle) -> List<Game> {
+  var games: List<Game> = [Game(puzzle)], seen = Set.of([puzzle.start()]), next = 0
+  while next < games.size {
+    for move in every_move {
+      after = played(games[next], move)
+      if seen.add(after.position) { games.push(after) }
+    }
+
+    next += 1
+  }
+
+  games
+}
+
+pub fn played(take game: Game, move: Move) -> Game {
+  var after = game
+  after.play(move)
+  after
 }
 
 // The upper panel of each sheet, from the top of the pat down.
@@ -118,4 +140,18 @@ pub fn random_layout(paper: Paper, seed: u32) -> Layout {
   }
 
   layout
+}
+
+// A is the ▲ pinch, V is the ▼ pinch, and T turns the paper over.
+pub fn moves_spelled(letters: Str) -> List<Move> {
+  var moves = List<Move>()
+  for letter in letters.chars {
+    moves.push(match letter {
+      'A' => :pinch(:up)
+      'V' => :pinch(:down)
+      else => :turn_over
+    })
+  }
+
+  moves
 }

@@ -1,26 +1,6 @@
+import ./helpers { every_game, played }
 import ./ladybugs { every_move }
-import ./puzzles { Puzzle, puzzles }
-
-// A game for each position that a player can reach.
-fn every_game(puzzle: Puzzle) -> List<Game> {
-  var games: List<Game> = [Game(puzzle)], seen = Set.of([puzzle.start()]), next = 0
-  while next < games.size {
-    for move in every_move {
-      after = played(games[next], move)
-      if seen.add(after.position) { games.push(after) }
-    }
-
-    next += 1
-  }
-
-  games
-}
-
-fn played(take game: Game, move: Move) -> Game {
-  var after = game
-  after.play(move)
-  after
-}
+import ./puzzles { puzzles }
 
 test "at every move of every puzzle, the mirror and the status line name just those who cross" {
   set_time_limit(120s)

@@ -1,4 +1,5 @@
-// Finds the fewest moves that gather the ladybugs, for pars, hints and spotting a dead end.
+// Finds the fewest moves that gather the ladybugs, for pars, hints and spotting a dead end, and
+// the fewest that lead anywhere else, for trips.
 import ./atlas {
   Exit, Folding, atlas_of, carries, has_every_move, has_only_moves, is_true_atlas, knows_a_win,
 }
@@ -31,7 +32,7 @@ pub fn solve(start: Position, leaves: [Leaf]) -> List<Move>? {
 
   var search = Search(start, leaves)
   while search.next < search.visits.size and not search.is_gathered(search.next) {
-    invariant search.is_from(start, leaves)
+    invariant search.is_from(start, leaves) and search.has_passed_no_win()
 
     search.try_next()
   }
@@ -53,6 +54,32 @@ pub fn solve(start: Position, leaves: [Leaf]) -> List<Move>? {
   search.route_to(search.next)
 }
 
+pub data Route { moves: List<Move>, end: Position }
+
+// A shortest route to every position that the paper can reach, as if no win ended the game. Moves
+// are tried in the order of `every_move`, which settles ties, and the routes come in that order
+// too.
+pub fn routes_from(start: Position, leaves: [Leaf]) -> List<Route> {
+  claim every route in result { destination(start, route.moves, leaves) == some(route.end) }
+  claim every other: List<Move> {
+    if destination(start, other, leaves) is some(end) {
+      any route in result { route.end == end and route.moves.size <= other.size }
+    }
+  }
+
+  var search = Search(start, leaves)
+  while search.next < search.visits.size {
+    invariant search.is_from(start, leaves)
+
+    search.try_next()
+  }
+
+  List.filled_by(search.visits.size, number => Route {
+    moves: search.route_to(number),
+    end: search.position(number),
+  })
+}
+
 // A position, as the numbers of its folding and its crowd. It's `depth` moves from the start, and
 // was first reached by this move, from the visit that's numbered `from`.
 data Visit { folding: Int, crowd: Int, depth: Int, from: Int, move: Move }
@@ -68,7 +95,7 @@ type Search {
 }
 
 fn Search.new(start: Position, leaves: [Leaf]) -> Search {
-  claim result.is_from(start, leaves)
+  claim result.is_from(start, leaves) and result.next == 0
 
   atlas = atlas_of(start.hexagon, leaves)
   is_seen = List.filled_by(atlas.size, folding => folding == 0)
@@ -192,7 +219,7 @@ spec fn Search.is_at(self, number: Int, position: Position) -> Bool {
     and @crowds.key_at(@visits[number].crowd) == position.perches
 }
 
-// Whether it began at this start, and has passed over no win and no move.
+// Whether it began at this start, and has passed over no move.
 spec fn Search.is_from(self, start: Position, leaves: [Leaf]) -> Bool {
   is_true_atlas(@atlas, leaves)
     and @is_in_order()
@@ -200,10 +227,12 @@ spec fn Search.is_from(self, start: Position, leaves: [Leaf]) -> Bool {
     and @is_at(0, start)
     and @visits[0].depth == 0
     and every number in 0..@next {
-      not @is_gathered(number) and every exit in @atlas[@visits[number].folding].exits {
-        @has_taken(@visits[number], exit)
-      }
+      every exit in @atlas[@visits[number].folding].exits { @has_taken(@visits[number], exit) }
     }
+}
+
+spec fn Search.has_passed_no_win(self) -> Bool {
+  every number in 0..@next { not @is_gathered(number) }
 }
 
 // Whether the next position to try is no more than this many moves from the start.
@@ -238,7 +267,7 @@ proof fn nothing_is_missed(search: Search, start: Position, leaves: [Leaf], move
 }
 
 proof fn no_win_is_passed(search: Search, start: Position, leaves: [Leaf], moves: [Move]) {
-  require search.is_from(start, leaves)
+  require search.is_from(start, leaves) and search.has_passed_no_win()
   claim if gathers(start, moves, leaves) { search.has_yet_to_try(moves.size) }
 
   nothing_is_missed(search, start, leaves, moves)
