@@ -1,11 +1,11 @@
 import random
 import ./design { Design }
-import ./game { Game }
+import ./game { Game, Progress }
 import ./hexagon { Hexagon, Pinch }
 import ./ladybugs { Ladybug, Leaf, Move, Position, every_move }
 import ./layout { Layout, Paper }
 import ./pat { Pat }
-import ./puzzles { Puzzle }
+import ./puzzles { Puzzle, puzzles }
 import ./strip { Face, Panel, Side }
 
 // All 64 designs that have from three to seven faces.
@@ -154,4 +154,9 @@ pub fn moves_spelled(letters: Str) -> List<Move> {
   }
 
   moves
+}
+
+// The game of one of the twelve, counting from 1, after these moves.
+pub fn game_after(number: Int, letters: Str) -> Game {
+  Game.resume(puzzles[number - 1], Progress { moves: moves_spelled(letters) })
 }

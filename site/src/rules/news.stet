@@ -52,7 +52,15 @@ pub fn names(ladybugs: [Ladybug]) -> Text {
 
 expect names([:ruby]) == "Ruby" and names([:ruby, :skye, :plum]) == "Ruby, Skye and Plum"
 
-// Says what a move did.
+// The ladybugs who have stepped across since `before`, even those who have stepped back again.
+fn travelers(before: Game, after: Game) -> List<Ladybug> {
+  on_the_way = after.turns[before.move_count()..].map(turn => turn.from) + [after.position]
+  before.position.perches
+    .filter(perch => on_the_way.any(position => not position.perches.has(perch)))
+    .map(perch => perch.ladybug)
+}
+
+// Says what the moves since `before` did.
 pub fn report(before: Game, after: Game) -> Text {
   top = after.top_face(after.position.hexagon)
   var text = if before.chart.has_found(top) {
@@ -61,14 +69,24 @@ pub fn report(before: Game, after: Game) -> Text {
     "You found {top.title}!"
   }
 
-  travelers = arrivals(before.position, after.position).map(perch => perch.ladybug)
-  if not travelers.is_empty() { text += " {names(travelers)} stepped across." }
+  crossers = travelers(before, after)
+  if not crossers.is_empty() { text += " {names(crossers)} stepped across." }
   if not after.is_won()
       and after.position.perches.all(perch => after.position.is_underneath(perch)) {
     text += " They’re all underneath, so turn it over."
   }
 
   text
+}
+
+// The same, after listing those moves.
+pub fn trip_report(before: Game, after: Game) -> Text {
+  steps = after.turns[before.move_count()..].map(turn => step_name(turn.move))
+  "{steps.join(", ")}. {report(before, after)}"
+}
+
+fn step_name(move: Move) -> Text {
+  if move is :pinch(pinch) { pinch.mark() } else { "Turn over" }
 }
 
 pub fn advice(move: Move, moves_left: Int) -> Text {

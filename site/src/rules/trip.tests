@@ -1,12 +1,10 @@
 import ./game { Progress }
-import ./helpers { Placing, every_folding, every_game, layout_of, moves_spelled, played }
+import ./helpers {
+  Placing, every_folding, every_game, game_after, layout_of, moves_spelled, played,
+}
 import ./hexagon { Hexagon }
 import ./puzzles { Puzzle, puzzles }
 import ./recipe { Recipe }
-
-fn game_after(number: Int, letters: Str) -> Game {
-  Game.resume(puzzles[number - 1], Progress { moves: moves_spelled(letters) })
-}
 
 fn with_every_face_found(game: Game) -> Game {
   walked = game.chart.faces().map(face => (face, Face.daisy))
