@@ -187,3 +187,12 @@ pub fn judgment(tab: BrowserTab) -> Text { text_of(tab, "#judgment") }
 pub fn panels_with(tab: BrowserTab, selector: Str) -> Text {
   tab.texts(css("[data-panel]{selector} .name")).join(" ")
 }
+
+// The button that lies over a face on the map.
+pub fn on_map(face: Face) -> Text { css("[data-destination={face.name}]") }
+
+// Chooses a face on the map, and lets the paper come to rest.
+pub fn choose(tab: BrowserTab, face: Face) {
+  tab.click(on_map(face))
+  wait(2s)
+}

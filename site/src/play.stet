@@ -4,11 +4,13 @@ import ./motion { Motion }
 import ./rules/game { Game }
 import ./rules/grip { Grip, grip_at }
 import ./rules/ladybugs { Move }
-import ./rules/news { advice, report }
+import ./rules/news { advice, report, trip_report }
 import ./rules/plane { Point }
 import ./rules/puzzles { Puzzle, puzzles }
 import ./rules/recipe { Recipe }
 import ./rules/solver { solve }
+import ./rules/strip { Face }
+import ./rules/trip
 import ./saves
 import ./scores
 
@@ -57,6 +59,8 @@ pub live status = match @game.set_aside {
 live solution = solve(@game.position, @game.puzzle.leaves)
 pub live is_stranded = @solution is none
 
+pub live ways = trip.ways(@game)
+
 // A win is celebrated once the paper has come to rest.
 pub live is_celebrating = @game.is_won() and motion.current is none
 
@@ -90,10 +94,25 @@ pub fn make(move: Move, progress: F64 = 0.0) {
   started = motion_for(move, progress) else return
   before = copy @game
   @games[@puzzle_index].play(move)
-  saves.save(@game)
-  announce(report(before, @game))
-  if @game.is_won() { scores.record(@game) }
+  keep_moves(report(before, @game))
   motion.glide(started, if progress < 0.0 { -1.0 } else { 1.0 })
+}
+
+// Makes the trip to a face, if it can be chosen. The paper shows just its last move.
+pub fn go_to(face: Face) {
+  if not @ways.has(face) { return }
+  before = copy @game
+  trip.travel(edit @games[@puzzle_index], face)
+  keep_moves(trip_report(before, @game))
+  last = @game.turns.last() else panic("a trip has at least one move")
+  motion.glide(Motion { from: last.from, to: @game.position, move: last.move, progress: 0.0 }, 1.0)
+}
+
+// Saves and announces the moves that have just been made, and scores a win.
+fn keep_moves(news: Str) {
+  saves.save(@game)
+  announce(news)
+  if @game.is_won() { scores.record(@game) }
 }
 
 pub fn undo() {

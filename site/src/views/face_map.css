@@ -1,6 +1,7 @@
 .map { text-align: center }
 .map small { margin-left: 0.3rem; color: var(--muted-foreground); font: 0.8rem var(--font-sans) }
-.map svg { display: block; width: 100%; max-width: 26rem; margin: 0.3rem auto 0; overflow: visible }
+.sheet { position: relative; max-width: 26rem; margin: 0.3rem auto 0 }
+.map svg { display: block; width: 100%; overflow: visible }
 
 line { stroke: #ffffff55; stroke-width: 0.014; stroke-dasharray: 0.01 0.05; stroke-linecap: round }
 line.walked { stroke: #a8c5b0; stroke-width: 0.02; stroke-dasharray: none }
@@ -23,5 +24,30 @@ text { text-anchor: middle; text-rendering: geometricPrecision }
 
 /* One that's on a leaf would then hide it. */
 .miniature :global(.leaf ~ g .ladybug) { scale: 0.9 }
+
+.destination { position: absolute; min-width: 0; min-height: 0; padding: 0; border: none; background: none; box-shadow: none; opacity: 1; translate: -50% 0; scroll-margin-block: 0.5rem }
+.destination:focus-visible { outline: 2px solid var(--gold) }
+.destination[aria-disabled="true"] { cursor: default }
+
+.cost {
+  position: absolute;
+  z-index: 1;
+  display: none;
+  padding: 0.1rem 0.5rem;
+  border: 1px solid var(--gold);
+  border-radius: 0.5rem;
+  background: #14261c;
+  font-size: 0.85rem;
+  line-height: 1.2;
+  white-space: nowrap;
+  pointer-events: none;
+}
+
+.destination:focus-visible + .cost { display: block }
+
+@media (hover: hover) {
+  .destination:hover + .cost { display: block }
+  .destination:hover:has(+ .cost) { background: #ffffff1c }
+}
 
 @keyframes unfold { from { scale: 0.5; rotate: -60deg; opacity: 0 } }

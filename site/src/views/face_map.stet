@@ -1,10 +1,16 @@
-// The map of the faces. Each one that's been found is drawn small, with its leaves and ladybugs.
+// The map of the faces. Each one that's been found is drawn small, with its leaves and ladybugs,
+// and can be chosen to make a trip there.
 import ../play
 import ../rules/hexagon { Pinch }
 import ../rules/plane { Outline, Point, origin, polar }
 import ../rules/pose { corner_point }
 import ../rules/strip { Face }
 import ./art { PanelArt, PinchMark, leaf_on, placement, sitting_on }
+
+// The size of the drawing. The ring is centered in its top square, which leaves room for a name
+// below.
+const width = 2.5
+const height = 2.6
 
 live faces = play.game.chart.faces()
 
@@ -23,30 +29,33 @@ pub view FaceMap() {
 
   <section class="map">
     <h2>"Map " <small id="found">"{@found.size} of {@faces.size} faces found"</small></h2>
-    <svg
-      id="map"
-      viewBox="-1.25 -1.25 2.5 2.6"
-      role="img"
-      aria-label="A map of {@found.map(face => face.title).join(", ")}"
-    >
-      for link in @chart.links() key (link.one, link.another) {
-        from = center_of(link.one, @faces, @ring_radius)
-        to = center_of(link.another, @faces, @ring_radius)
-        ends = [link.one, link.another]
-        <line
-          class.walked={link.is_walked}
-          class.current={ends.has(play.top_face) and ends.has(play.bottom_face)}
-          data-link="{link.one.name} {link.another.name}"
-          x1={from.x}
-          y1={from.y}
-          x2={to.x}
-          y2={to.y}
-        />
-      }
-      for face in @faces {
-        if @chart.has_glimpsed(face) { <Station face={face}/> }
-      }
-    </svg>
+    <div class="sheet">
+      <svg
+        id="map"
+        viewBox="{-width / 2.0} {-width / 2.0} {width} {height}"
+        role="img"
+        aria-label="A map of {@found.map(face => face.title).join(", ")}"
+      >
+        for link in @chart.links() key (link.one, link.another) {
+          from = center_of(link.one, @faces, @ring_radius)
+          to = center_of(link.another, @faces, @ring_radius)
+          ends = [link.one, link.another]
+          <line
+            class.walked={link.is_walked}
+            class.current={ends.has(play.top_face) and ends.has(play.bottom_face)}
+            data-link="{link.one.name} {link.another.name}"
+            x1={from.x}
+            y1={from.y}
+            x2={to.x}
+            y2={to.y}
+          />
+        }
+        for face in @faces {
+          if @chart.has_glimpsed(face) { <Station face={face}/> }
+        }
+      </svg>
+      for face in @found { <Destination face={face}/> }
+    </div>
   </section>
 }
 
@@ -82,6 +91,45 @@ view Station(face: Face) {
       }
     }
   </g>
+}
+
+// A button that lies over a face and its name, and what the trip there would cost.
+view Destination(face: Face) {
+  live center = center_of(face, @faces, @ring_radius)
+  live across = 100.0 * (@center.x / width + 0.5)
+  live top = 100.0 * (@center.y - 1.1 * @face_radius + width / 2.0) / height
+  live tall = 100.0 * (2.1 * @face_radius + 0.15) / height
+  live cost = play.ways.get(face).map(way => way.size.with_noun("move", "moves"))
+  live label = match @cost {
+    some(moves) => "Go to {face.title}: {moves}"
+    none if face == play.top_face => "{face.title} is on top"
+    none => face.title
+  }
+
+  // A button that's `disabled` would lose the focus at the end of its own trip.
+  <button
+    class="destination"
+    data-destination={face.name}
+    aria-label={@label}
+    aria-disabled={@cost is none}
+    style.left="{@across}%"
+    style.top="{@top}%"
+    style.width="{200.0 * @face_radius / width}%"
+    style.height="{@tall}%"
+    on.click={play.go_to(face)}
+  ></button>
+  if @cost is not none {
+    // The further across the face is, the more of this lies to its left, so it stays on the map.
+    <span
+      class="cost"
+      aria-hidden="true"
+      style.left="{@across}%"
+      style.bottom="{100.0 - @top - @tall}%"
+      style.translate="{-@across}% 0"
+    >
+      {@label}
+    </span>
+  }
 }
 
 fn hexagon_points(radius: F64) -> Text {
