@@ -26,6 +26,7 @@ text { text-anchor: middle; text-rendering: geometricPrecision }
 .miniature :global(.leaf ~ g .ladybug) { scale: 0.9 }
 
 .destination { position: absolute; min-width: 0; min-height: 0; padding: 0; border: none; background: none; box-shadow: none; opacity: 1; translate: -50% 0; scroll-margin-block: 0.5rem }
+.destination:active { scale: none; transform: none }
 .destination:focus-visible { outline: 2px solid var(--gold) }
 .destination[aria-disabled="true"] { cursor: default }
 

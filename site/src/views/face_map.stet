@@ -9,8 +9,8 @@ import ./art { PanelArt, PinchMark, leaf_on, placement, sitting_on }
 
 // The size of the drawing. The ring is centered in its top square, which leaves room for a name
 // below.
-const width = 2.5
-const height = 2.6
+const map_width = 2.5
+const map_height = 2.6
 
 live faces = play.game.chart.faces()
 
@@ -32,7 +32,7 @@ pub view FaceMap() {
     <div class="sheet">
       <svg
         id="map"
-        viewBox="{-width / 2.0} {-width / 2.0} {width} {height}"
+        viewBox="{-map_width / 2.0} {-map_width / 2.0} {map_width} {map_height}"
         role="img"
         aria-label="A map of {@found.map(face => face.title).join(", ")}"
       >
@@ -96,9 +96,9 @@ view Station(face: Face) {
 // A button that lies over a face and its name, and what the trip there would cost.
 view Destination(face: Face) {
   live center = center_of(face, @faces, @ring_radius)
-  live across = 100.0 * (@center.x / width + 0.5)
-  live top = 100.0 * (@center.y - 1.1 * @face_radius + width / 2.0) / height
-  live tall = 100.0 * (2.1 * @face_radius + 0.15) / height
+  live across = 100.0 * (@center.x / map_width + 0.5)
+  live top = 100.0 * (@center.y - 1.1 * @face_radius + map_width / 2.0) / map_height
+  live tall = 100.0 * (2.1 * @face_radius + 0.15) / map_height
   live cost = play.ways.get(face).map(way => way.size.with_noun("move", "moves"))
   live label = match @cost {
     some(moves) => "Go to {face.title}: {moves}"
@@ -114,7 +114,7 @@ view Destination(face: Face) {
     aria-disabled={@cost is none}
     style.left="{@across}%"
     style.top="{@top}%"
-    style.width="{200.0 * @face_radius / width}%"
+    style.width="{170.0 * @face_radius / map_width}%"
     style.height="{@tall}%"
     on.click={play.go_to(face)}
   ></button>

@@ -1,4 +1,4 @@
-import test_tabs { BrowserTab, css, open_tab, wait }
+import test_tabs { BrowserTab, css, open_blank_tab, open_tab, wait }
 import ../helpers {
   artwork_for, artwork_in, face_in, find_every_face, ladybugs_in, leaves_in, numbers_in, outline_in,
   play_out, text_of, choose, copy_puzzle, everything_saved, on_map, standing,
@@ -276,4 +276,118 @@ test "a trip that gathers the ladybugs stops there, is scored, and leaves no fac
   expect (tab.screen(), everything_saved(tab)) == before
   undo(tab)
   expect text_of(tab, "#moves") == "4" and tab.name_of(on_map(:daisy)) == "Go to Daisy: 2 moves"
+}
+
+fn open_phone() -> BrowserTab {
+  tab = open_blank_tab()
+  tab.add_touch_screen()
+  tab.set_frame_rate(2)
+  tab.resize(320, 568)
+  tab.visit("/")
+  tab
+}
+
+const case_5_offers: List<Text> = [
+  "Go to Daisy: 1 move",
+  "Go to Clover: 6 moves",
+  "Go to Rose: 4 moves",
+  "Go to Bluebell: 3 moves",
+  "Go to Marigold: 1 move",
+]
+
+fn expect_end_of_case_5(tab: BrowserTab) {
+  expect text_of(tab, "#status").starts_with("▲, ▼, ▼, ▲, ▲, ▲. Clover is on top.")
+  expect state(tab) == ("11", :clover, :rose)
+    and text_of(tab, ".where") == "Inside | Inside | Inside"
+}
+
+test "trip case 5, by taps at 320 × 568" {
+  set_time_limit(120s)
+  tab = open_phone()
+  tab.tap("Puzzle 11")
+  for pinch in ["up", "up", "down", "down", "down"] { tab.tap("Pinch {pinch}") }
+  wait(2s)
+  expect offers(tab) == case_5_offers
+  tab.tap(on_map(:clover))
+  wait(2s)
+  expect_end_of_case_5(tab)
+}
+
+fn tab_to(tab: BrowserTab, target: Str) {
+  for _ in 0..40 {
+    if tab.is_focused(target) { return }
+    tab.press("tab")
+  }
+
+  panic("Tab never reaches {target}")
+}
+
+test "trip case 5, by keyboard alone, which keeps the focus and the place on the page" {
+  set_time_limit(120s)
+  tab = open_tab("/")
+  tab.set_frame_rate(2)
+  (width, height, key) = each((320, 568, "space"), (1280, 600, "enter"))
+  tab.resize(width, height)
+  tab_to(tab, "Puzzle 11")
+  for pressed in ["enter", "a", "a", "v", "v", "v"] { tab.press(pressed) }
+  wait(2s)
+  expect offers(tab) == case_5_offers
+  tab_to(tab, on_map(:clover))
+  expect text_of(tab, ".cost") == "Go to Clover: 6 moves"
+  before = tab.bounding_box(on_map(:clover))
+
+  // The second press is on the top face, and neither moves nor scrolls.
+  for _ in 0..2 {
+    tab.press(key)
+    wait(2s)
+    expect_end_of_case_5(tab)
+    expect tab.is_focused(on_map(:clover)) and text_of(tab, ".cost") == ""
+    expect (tab.bounding_box(on_map(:clover)).y - before.y).abs() < 1.0
+  }
+
+  tab.press("z")
+  expect text_of(tab, ".cost") == "Go to Clover: 1 move"
+  tab.press("shift+tab")
+  expect tab.is_focused(on_map(:rose))
+}
+
+test "each button lies over its own face, and its cost shows whole under the pointer" {
+  set_time_limit(120s)
+  tab = open_tab("/")
+  tab.set_reduced_motion(true)
+  game = find_every_face(tab, each(1, 3, 5, 6, 10))
+  for width in [320, 736, 1280] {
+    tab.resize(width, 720)
+    for face in game.chart.faces() {
+      tab.hover(css("#title"))
+      expect text_of(tab, ".cost") == ""
+      tab.hover(on_map(face))
+      (button, map) = (tab.bounding_box(on_map(face)), tab.bounding_box(css("#map")))
+      center = station_at(tab, face).plus(Point { x: 1.25, y: 1.25 }).times(map.width / 2.5)
+      name = tab.bounding_box(css("[data-station={face.name}] .name"))
+      expect (button.x + button.width / 2.0 - map.x - center.x).abs() < 1.0
+      expect button.y + 25.0 < map.y + center.y
+        and name.y + name.height / 2.0 < button.y + button.height - 4.0
+      expect button.width >= 44.0
+      expect tab.bounding_boxes(css(".destination")).count(other => other.overlaps(button)) == 1
+      if face == game.top_face(game.position.hexagon) {
+        expect text_of(tab, ".cost") == ""
+      } else {
+        expect text_of(tab, ".cost") == tab.name_of(on_map(face))
+        cost = tab.bounding_box(css(".cost"))
+        expect cost.overlaps(button)
+          and map.x <= cost.x
+          and cost.x + cost.width <= map.x + map.width
+      }
+    }
+  }
+}
+
+test "a face's button stays under the pointer while it's pressed" {
+  tab = open_tab("/")
+  tab.hover(on_map(:clover))
+  before = tab.bounding_box(on_map(:clover))
+  tab.pointer_down()
+  wait(1s)
+  expect tab.bounding_box(on_map(:clover)) == before
 }

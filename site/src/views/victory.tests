@@ -1,5 +1,5 @@
 import test_tabs { BrowserTab, css, open_blank_tab, wait }
-import ../helpers { play_out, text_of }
+import ../helpers { on_map, play_out, text_of }
 
 with test_tabs
 
@@ -56,17 +56,18 @@ test "on a phone that's held sideways, a win leaves as much of the hexagon in vi
   expect now_above <= above and now_below <= below and tab.is_focused("Next puzzle")
 }
 
+fn solve_every_puzzle(tab: BrowserTab) {
+  entries = puzzles.map(puzzle => "\"{puzzle.title}\":{puzzle.par}")
+  tab.store(:local, "scores", "\{\"best\":\{{entries.join(",")}}}")
+}
+
 // The upright screens include the smallest of each layout, and the last of the others is shorter
 // than the hexagon. With every puzzle solved, the verdict is at its longest.
 test "wherever the page is scrolled, a win hides none of the hexagon, and fits an upright screen" {
   set_time_limit(120s)
   tab = open_screen(320, 553)
   tab.set_reduced_motion(true)
-  if each(false, true) {
-    entries = puzzles.map(puzzle => "\"{puzzle.title}\":{puzzle.par}")
-    tab.store(:local, "scores", "\{\"best\":\{{entries.join(",")}}}")
-  }
-
+  if each(false, true) { solve_every_puzzle(tab) }
   play_out(tab, "A")
   upright = [(320, 553), (412, 915), (735, 736), (736, 737), (1152, 1153)]
   for (width, height) in upright[..] + [(1280, 600), (844, 390), (667, 320), (568, 230)] {
@@ -105,5 +106,22 @@ test "the tap that wins presses nothing else, and leaves the focus on Next puzzl
       expect tab.is_focused("Next puzzle")
       tab.press("z")
     }
+  }
+}
+
+// No winning trip in the twelve is longer, and so the status line is long too.
+test "a win by a long trip shows whole on an upright screen, though the map is far below" {
+  set_time_limit(120s)
+  tab = open_screen(320, 553)
+  tab.set_reduced_motion(true)
+  solve_every_puzzle(tab)
+  tab.click("Puzzle 12")
+  for letter in "aatvtvvaavavvavvaatv".chars { tab.press("{letter}") }
+  for (width, height) in [(320, 553), (412, 915), (735, 736), (736, 737)] {
+    tab.resize(width, height)
+    tab.tap(on_map(:lotus))
+    expect text_of(tab, "#verdict b") == "Gathered in 26 moves!"
+    expect_whole_win(tab, height)
+    for _ in 0..6 { tab.press("z") }
   }
 }
