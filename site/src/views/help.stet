@@ -57,6 +57,12 @@ pub view Help(on.close) {
       "pinch the crease between them. Not every crease will open. Turning over counts as a move, "
       "and you can swipe the paper to do it."
     </p>
+    <p>
+      "To go back to a face that you’ve found, tap it on the map, or Tab to it and press Enter. Point "
+      "at it first to see the cost. The trip takes the fewest moves and counts each one, and Undo takes "
+      "them back one at a time. The ladybugs ride as usual, so they may get stranded. If they gather on "
+      "the way, you’ve won, and the trip stops there."
+    </p>
     <shortcuts.Sheet class="keys" commands={commands.all}/>
     <h3>"Make your own"</h3>
     <p>
