@@ -1,6 +1,6 @@
 #!/usr/bin/env node
-// With the largest puzzles, a verdict or a hint takes under two seconds, and the page never freezes
-// for half of one.
+// With the largest puzzles, a verdict, a hint or a trip takes under two seconds, and the page never
+// freezes for half of one.
 import assert from "node:assert/strict"
 import { withTab } from "./lib/chromium.mjs"
 
@@ -34,6 +34,7 @@ async function timeEachStep(tab) {
   await time("opening a link", () => tab.visit(deep), "#title", "Big")
   await time("opening it again", () => tab.visit(deep), "#title", "Big")
   await time("a move", () => tab.click("Turn over"), "#moves", "1")
+  await time("a trip", () => tab.click("Go to Daisy: 1 move"), "#moves", "2")
   await time("a hint", () => tab.click("Hint"), "#status", "You can finish in")
 
   const code = wide.split(/[=.]/)[1]
