@@ -61,6 +61,10 @@ pub data Route { moves: List<Move>, end: Position }
 // too.
 pub fn routes_from(start: Position, leaves: [Leaf]) -> List<Route> {
   claim every route in result { destination(start, route.moves, leaves) == some(route.end) }
+  claim every later, route in result {
+    every earlier in 0..later { result[earlier].moves.size <= route.moves.size }
+  }
+
   claim every other: List<Move> {
     if destination(start, other, leaves) is some(end) {
       any route in result { route.end == end and route.moves.size <= other.size }
@@ -72,6 +76,23 @@ pub fn routes_from(start: Position, leaves: [Leaf]) -> List<Route> {
     invariant search.is_from(start, leaves)
 
     search.try_next()
+  }
+
+  prove every number in 0..search.visits.size {
+    destination(start, search.route(number), leaves) == some(search.position(number))
+      and search.route(number).size == search.visits[number].depth
+  } by {
+    route_leads_there(search, start, leaves, number)
+  }
+
+  prove every other: List<Move> {
+    if destination(start, other, leaves) is some(end) {
+      any number in 0..search.visits.size {
+        search.position(number) == end and search.visits[number].depth <= other.size
+      }
+    }
+  } by {
+    nothing_is_missed(search, start, leaves, other)
   }
 
   List.filled_by(search.visits.size, number => Route {

@@ -2,7 +2,6 @@ import ./game { Progress }
 import ./helpers {
   Placing, every_folding, every_game, game_after, layout_of, moves_spelled, played,
 }
-import ./hexagon { Hexagon }
 import ./puzzles { Puzzle, puzzles }
 import ./recipe { Recipe }
 
@@ -30,7 +29,7 @@ fn slow_way(game: Game, face: Face) -> List<Move> {
 
 test "only a found face that isn't on top has a way, and none has after a win" {
   expect ways(game_after(1, "")).keys() == [:clover]
-  expect ways(game_after(1, "A")).keys() == [:daisy, :clover]
+  expect Set.of(ways(game_after(1, "A")).keys()) == Set.of([Face.daisy, Face.clover])
   expect ways(game_after(1, "AV")).is_empty()
 }
 
