@@ -39,11 +39,11 @@ It's written in Stet, whose pages are experimental. It has been tried only in Ch
   which they differ decides: ▲, then ▼, then turning over. The ladybugs have no say in the way. They
   ride as usual, and may get stranded.
 - **A trip that gathers the ladybugs stops there,** even short of its face, since a win ends the game.
-  It's scored like any win, and the focus goes to "Next puzzle".
+  Like any win, it's scored, it scrolls into sight, and the focus goes to "Next puzzle".
 - **A face tells its cost,** as in "Go to Clover: 3 moves", under the pointer, with the keyboard's focus
   and to a screen reader. That's the cost of the whole way, so it never gives away a win.
 - **It happens at once,** and the paper shows just its last move. Each move is counted, and Undo takes
-  them back one at a time. The focus stays on the face, and the page doesn't scroll.
+  them back one at a time. Unless it wins, the focus and the page stay where they are.
 - **The status line** gives the moves that were made and the face on top, as in "▲, Turn over, ▼. Clover
   is on top." It then names each ladybug who stepped across, once, even if she stepped back again.
 
@@ -110,6 +110,8 @@ break it, and the first four rules below hold all through any game, whatever is 
 | A reload loses nothing. | Whatever is read back, the game that's made from it keeps the first four rules. | That every change is saved, and comes back as it was, in this tab or another. That goes for the offer to take back a Restart too. |
 | Hints and dead ends are right. | The moves that the solver gives are all allowed, and gather the ladybugs. No way is shorter, and if it gives none, there is none. | The pars that are written for the twelve. That the page shows the solver's answer. |
 | The map grows as faces are found. | A new map has just Daisy and Clover. A move adds its new top and bottom faces to those found, and no others. | Reading those two faces off the paper, the links, and the small faces. |
+| A trip is never longer than it needs to be. | A face has a way just when it's found and not on top, the game isn't won, and some allowed moves would bring it to the top. That way does so, and none is shorter. A trip ends with its face on top or the game won, and adds no more moves than any that would get there. | That every found face can be reached, and how ties are settled. That a face's button shows its way's cost and makes that trip, and what the status line says. |
+| Every move of a trip is counted, and can be undone. | A trip adds its way's moves to the game one by one, as far as any win, and keeps the earlier ones. As many Undos bring back the position and the moves that it began from. Choosing a face that has no way changes nothing. | That the page saves the trip, and scores one that wins. |
 | Every homemade puzzle that can be played can be won in its par and no fewer. | No homemade `Puzzle` can exist, whether it comes from the workshop, a link or the saved list, unless it has its layout's paper, ladybugs and leaves, some allowed moves gather them in its par, and no fewer do. No game of one is won in less. Every layout whose verdict is a par makes a puzzle, and "Can't be gathered" is only said when no moves would. | That the page shows that verdict and that par. The stars in "My puzzles" go by the par that was saved with the name, which is taken on trust. |
 | A game or best score belongs only to the puzzle that it was played on. | Two homemade puzzles have the same key just when they have the same layout, and none has the key of one of the twelve. A score only goes under its own puzzle's key. | That games are saved and loaded by that key, and scores read by it. That the order of building makes no difference to a layout. |
 | A link opens exactly the puzzle that it was copied from, or none. | The text after a link's `#` reads back as the same layout and name, if the name is trimmed. That a text which is accepted is exactly the link of what it opens is checked on every call. | That a link is refused if it's cut anywhere, or has one character lost, added or changed. Worse damage gets past its CRC-32 about once in four billion times. Copying, following the address, and that a refusal saves nothing. |
@@ -133,10 +135,13 @@ This is how far the tests go:
   not pixels, so a wrong color or shape would get past them.
 - **Hundreds of random layouts on each paper:** the verdict, against a search that folds the paper at
   each step, and the highlights, against one that looks at which panels touch.
+- **Trips:** the way to every face from every folding of the six papers, against trying each run of
+  moves in order. Who the status line names, after every trip in four puzzles. One trip is made by taps
+  at 320 × 568, and again by keyboard alone. No test uses a real screen reader.
 - **The workshop:** every panel of each paper is read back, and tapped at 320 × 568. One puzzle is made
   and won by taps, and again by keyboard alone.
-- **The largest puzzles,** in the built site: test/largest.mjs fails if a verdict, a hint or a link
-  takes two seconds, or the page freezes for half of one. Its searches go through up to 114,000
+- **The largest puzzles,** in the built site: test/largest.mjs fails if a verdict, a hint, a trip or a
+  link takes two seconds, or the page freezes for half of one. Its searches go through up to 114,000
   positions, which is the most that hill climbing found, and no layout has more than 171,072. The
   longest freeze that it has seen is about a quarter of a second, as the page loads.
 - **Phones and themes:** that nothing is cut off from 320 pixels up, that a tap may slip, that no
@@ -159,7 +164,8 @@ This is how far the tests go:
 | views/ | The drawing, with a style sheet beside each file. |
 
 The page uses Stet's look, icons, dialogs, toasts, shortcuts and list keys, and extra/undo in the
-workshop. It leaves three parts that might have fitted. The game doesn't use extra/undo, which keeps
+workshop. It leaves four parts that might have fitted. The game doesn't use extra/undo, which keeps
 only earlier values, since it also needs each move, to count it and play it backward. extra/gestures
 pans and zooms, while a drag here follows one pointer along a fixed line. Tabs each show a panel of
-their own, while the workshop's ladybugs all work on one strip.
+their own, while the workshop's ladybugs all work on one strip. Tooltips hide at any key or scroll,
+and a face's cost has to show when Tab scrolls to it, and follow the moves that keys make.
