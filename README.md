@@ -94,33 +94,41 @@ F7 and B7 are the front and back of the seventh.
 
 ## The rules that it keeps
 
-A game's strip is always its puzzle's, and its position is always where its counted moves lead from
-the puzzle's start, with none made after a win. That's proved of the `Game` type, so no handler can
-break it, and the first four rules below hold all through any game, whatever is pressed.
+The proofs are about the game's model, and stop at the page. So for every rule below, it's only tested
+that the page shows what the model says, that buttons, keys and drags do what they should, and that
+changes are saved and come back as they were. Saving has a known bug: when two tabs save at nearly the
+same moment, a puzzle or a move can be lost (see REVIEWS.md).
 
-| Rule | Proved | Only tested |
+The proofs also say nothing about a call that panics, and take a puzzle's start as given. Which face
+each panel gets, and where the twelve's ladybugs begin, are only tested.
+
+A *panel* is one side of a triangle. The hexagon is six *stacks* of triangles, and a *pocket* is a gap
+in a stack that a pinch can open.
+
+| Rule | Proved | Also only tested |
 |-|-|-|
-| Every triangle keeps its place along the strip. | Following the paper round the hexagon meets every triangle of the game's strip once, in order. No move, Undo or Restart changes the faces on a triangle. | That no crease tears, that the paper never passes through itself, and that each side always shows one whole face. |
-| Only flexes that the layers allow are offered. | Until the game is won, a pinch works just when the pat before each of its three ridges has a pocket, and just then are those ridges listed as handles. It sends each top panel underneath, in the same place. Any other pinch leaves the game as it was, and a press can't take hold of it. | That this is where paper would open, against a model that sees only stacks and creases. That the buttons and the drawn handles agree. |
-| A ladybug transfers only between panels that touch. | She moves only onto a leaf of hers that her triangle then touches, and never when the paper is turned over. She always moves when a pinch presses her against one, and none is ever lost. The mirror's list of rides has every such step, and each ride on it comes true. | That the arrows are drawn from that list, and that the status line names just those who crossed. |
-| No move is made from a position that's won. | No game has such a move, even one that's read back or brought back by Undo. A won game has no handles or rides, and a press can't take hold of its paper. | That the page draws no handle, arrow or live button for a move, and that the paper stays still. |
-| The printed strip has the model's face order. | Each cell of the printout, front and back, is given the face that the model has on that panel. The tab carries the one panel that it's glued over. | Which side of the tab has that panel, the cells' shapes, and the drawing of their faces, leaves and ladybugs. A test folds each puzzle's printout by its own steps, and gets the hexagon on screen, layer for layer. Nobody has yet folded one from real paper. |
-| Undo and Restart go back. | Restart takes back every move, and at no moves changes nothing. After a Restart that took any, Undo leaves the game and its map exactly as they were. A move ends that offer, and otherwise Undo takes back just the last move. Neither changes the map. | That the buttons and keys act on the puzzle that's showing, that neither touches the best score, and what the status line says. |
-| A best score is only ever the count of moves of a game that was won. | A game is won just when every ladybug's triangle is on top of its pat. A score can be added to `Scores` only for such a game. It's that game's count, under its puzzle's key, and no score gets worse. No other slot has the key "scores", and nothing writes that key by `Storage.set` or the browser's own API, even while saving a game. | That the five functions that may save don't write that key by calling `Storage.set_if_unchanged` themselves, which the claims can't tell from a slot's own save. That the slot stores just what it's given, that every win is recorded, and the stars. Scores that are already in the browser are taken on trust. |
-| A reload loses nothing. | Whatever is read back, the game that's made from it keeps the first four rules. | That every change is saved, and comes back as it was, in this tab or another. That goes for the offer to take back a Restart too. |
-| Hints and dead ends are right. | The moves that the solver gives are all allowed, and gather the ladybugs. No way is shorter, and if it gives none, there is none. | The pars that are written for the twelve. That the page shows the solver's answer. |
-| The map grows as faces are found. | A new map has just Daisy and Clover. A move adds its new top and bottom faces to those found, and no others. | Reading those two faces off the paper, the links, and the small faces. |
-| A trip is never longer than it needs to be. | A face has a way just when it's found and not on top, the game isn't won, and some allowed moves would bring it to the top. That way does so, and none is shorter. A trip ends with its face on top or the game won, and adds no more moves than any that would get there. | That every found face can be reached, and how ties are settled. That a face's button shows its way's cost and makes that trip, and what the status line says. |
-| Every move of a trip is counted, and can be undone. | A trip adds its way's moves to the game one by one, as far as any win, and keeps the earlier ones. As many Undos bring back the position and the moves that it began from. Choosing a face that has no way changes nothing. | That the page saves the trip, and scores one that wins. |
-| Every homemade puzzle that can be played can be won in its par and no fewer. | No homemade `Puzzle` can exist, whether it comes from the workshop, a link or the saved list, unless it has its layout's paper, ladybugs and leaves, some allowed moves gather them in its par, and no fewer do. No game of one is won in less. Every layout whose verdict is a par makes a puzzle, and "Can't be gathered" is only said when no moves would. | That the page shows that verdict and that par. The stars in "My puzzles" go by the par that was saved with the name, which is taken on trust. |
-| A game or best score belongs only to the puzzle that it was played on. | Two homemade puzzles have the same key just when they have the same layout, and none has the key of one of the twelve. A score only goes under its own puzzle's key. | That games are saved and loaded by that key, and scores read by it. That the order of building makes no difference to a layout. |
-| A link opens exactly the puzzle that it was copied from, or none. | The text after a link's `#` reads back as the same layout and name, if the name is trimmed. That a text which is accepted is exactly the link of what it opens is checked on every call. | That a link is refused if it's cut anywhere, or has one character lost, added or changed. Worse damage gets past its CRC-32 about once in four billion times. Copying, following the address, and that a refusal saves nothing. |
-| The workshop keeps its limits. | In every layout, all is on the strip, a panel has at most one leaf, and a ladybug has at most five, or none if she's absent. A leaf is refused just when it would break those last two, and that changes nothing. A name has 1 to 40 characters. | The highlights and idle marks, trimming, Undo, the draft, and what taps and keys do. |
-| "My puzzles" lists a layout once, under its first name. | Adding a puzzle changes no name that's listed, and removing one takes off no other. None is removed without a yes. | The order, and what each tab then shows. |
+| Moves are counted truly, and none is made after a win. | Every game stands where its counted moves lead from its puzzle's start, even one that's read back from a save. Each move was allowed, and none came after a win. A won game has nothing to pinch or drag. | |
+| Every triangle keeps its place along the strip. | Following the paper round the hexagon meets every triangle once, in order. The faces on a triangle never change. | That no crease tears, that the paper never passes through itself, and that each side shows one whole face. |
+| Only flexes that the layers allow are offered. | Until a win, a pinch is offered and works just when each of its three corners has a pocket on its counterclockwise side. It sends each top panel underneath. Any other pinch changes nothing. | That this is where paper would open, against a simpler model of it. |
+| A ladybug transfers only between panels that touch. | She moves only in a pinch, onto a leaf of hers that her triangle then touches. She always moves when a pinch presses her against one, and is never lost. The mirror foretells every step, and each comes true. | Who the status line names. |
+| The printed strip has the model's face order. | Each panel of the printout, front and back, has the model's face. The glue tab carries the panel that it covers. | The strip's shape, which side of the tab has that panel, and that it folds into the hexagon on screen. Nobody has yet folded one from real paper. |
+| Undo and Restart go back. | Restart takes back every move, and at no moves changes nothing. Until the next move, Undo brings that game back exactly. Otherwise Undo takes back just the last move. Neither changes the map. | That neither touches the best score. |
+| A best score is only ever the count of moves of a game that was won. | A game is won just when every ladybug is on top. Only a won game can add a score, which is its count of moves, and adding one makes no score worse. The next paragraph says what else could write one. | That every win is recorded, and the stars. Scores that are already in the browser are taken on trust. |
+| A reload loses nothing. | Only that a game which is read back keeps the rules, and not that it's the game you left. | That the moves, the map and the offer to take back a Restart all come back, in this tab or another. |
+| Hints and dead ends are right. | The way that hints follow is allowed, gathers the ladybugs, and is as short as any. If none is found, there is none. | The pars of the twelve. |
+| The map grows as faces are found. | A new map has just Daisy and Clover. A move adds its new top and bottom faces, and no others. | Reading those two faces off the paper, and the lines between faces. |
+| A trip is never longer than it needs to be. | Until a win, you can choose just the found faces that aren't on top and can be reached. A trip ends with its face on top or the game won, and no fewer moves would have brought that face to the top. | That every found face can be reached, and how ties are settled. |
+| Every move of a trip is counted, and can be undone. | A trip's moves are counted one by one, as far as any win. As many Undos bring back the position and the moves that it began from. | |
+| Every homemade puzzle that can be played can be won in its par and no fewer. | All of that, whether it comes from the workshop, a link or the saved list. Every layout whose verdict is a par makes a puzzle, and "Can't be gathered" is only said when no moves would do it. | The stars in "My puzzles", which trust the par that was saved with the name. |
+| A game or best score belongs only to the puzzle that it was played on. | Only that each layout has a save key of its own, which none of the twelve has, and that a score goes under the key that its puzzle gives. | That a homemade puzzle gives its layout's key, and that the twelve's keys differ. That games are saved, and scores read, by that key. That the order of building makes no difference to a layout. |
+| A link opens exactly the puzzle that it was copied from, or none. | The text after a link's `#` reads back as the same layout and name, if the name is trimmed. That an accepted text is exactly the link of what it opens is checked on every call. | That a link is refused, and saves nothing, if it's cut short or has one character lost, added or changed. Worse damage gets past its checksum about once in four billion times. |
+| The workshop keeps its limits. | Everything is on the strip, and a panel has at most one leaf. A ladybug has at most five, and none unless she's on the strip. A leaf is refused just when it would be her sixth or she isn't there, and that changes nothing. A name has 1 to 40 characters. | The highlights and idle marks, trimming, and the workshop's Undo. |
+| "My puzzles" lists a layout once, under its first name. | Adding a puzzle to the list changes no name that's on it, and removing one takes off no other. "Remove" acts only after a yes. | The order, and that nothing else takes a puzzle off the list. The bug in saving can. |
 
-The proofs stop at the drawing, and say nothing about a call that panics. They take a puzzle's start
-as given: which face each panel gets, and where its ladybugs begin, are only tested. So are the
-animation, dragging and scrolling.
+As for forging a score: it's proved that only five functions save anything, that no storage slot but
+the scores' own has the key "scores", and that nothing writes that key by `Storage.set` or the browser's
+own API. It's only tested that those five don't write it by `Storage.set_if_unchanged`, and that the
+scores' own slot is given nothing but wins.
 
 This is how far the tests go:
 
@@ -128,7 +136,7 @@ This is how far the tests go:
   paper passing through itself, opening, whole faces, and the order of a small face's panels.
 - **Every position that the paper can reach** in the twelve puzzles, some 19,000 in all: the solver,
   against a search that works back from the wins. In those that a player can reach, which stop at a
-  win: who the rides and the status line name.
+  win: who the mirror and the status line name.
 - **Every puzzle, read back from the page:** each cell of the printout, each panel of the map's small
   faces, and at each step of a best solution, the hexagon, mirror, arrows and buttons. The unfolded
   strip is read cell by cell for three puzzles. These tests read elements and where they're put, and
