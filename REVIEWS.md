@@ -70,3 +70,68 @@ These look deliberate, but could hurt a player.
 - **Printing:** each paper takes one page of A4 or Letter, and a toast isn't printed.
 
 I didn't try another browser, a real screen reader or real paper.
+
+## 2027-01-09, of 28e9a57
+
+A second look at the same code, where the review above didn't go. I drove the built site in Chromium,
+and didn't try its three bugs again. Each input starts with nothing saved.
+
+### Bugs, worst first
+
+**4. A double click in "My puzzles" also pinches the paper, and can lose a restarted game for good.**
+
+- *Input:* in a window of 1280 × 900, open this link. Choose puzzle 12, play AATVTVAVAAVVAVVAVV, and
+  press Restart. Without scrolling, click "Remove" beside "One", and double-click the middle of the
+  "Remove" that confirms it.
+
+      /#puzzle=AAQJCAAAAgAAAAAAAAAAAAADAAAAAAA.T25l.15fa911c
+
+- *Right:* "One" is removed, Moves stays 0, and Undo brings back 18 moves, as it does after a single
+  click. README.md says that the offer lasts until the next move, and the player chose none. The page's
+  buttons ignore such a second click, as when "Play again" is double-clicked.
+- *Seen:* the second click pinched the ▲ corner that the question had been hiding. Moves was 1, and no
+  Undo brought the 18 back. That was in 6 tries of 6, at 1280 × 900 and 1920 × 950, with pauses of 60 to
+  250 ms. On eight other screens the button missed the corners, or nearly.
+- *Also:* a double tap on a puzzle's name opens it and makes a move in it, if a corner scrolls under the
+  finger. At 375 × 667, open that link, choose puzzle 2, and scroll until "One" is 291 pixels from the
+  top. Tap it twice, 89 pixels from the left: Moves is 1, and not 0. I saw the like on five screens.
+
+**5. The workshop gives the wrong reason for disabling "Play it".** This one is small.
+
+- *Input:* open the workshop, and copy "First Fold". Choose Plum and "Put a leaf", and tap F1, which is
+  rightly refused. Then add " with a name that is much too long" to the name.
+- *Right:* "A name can have at most 40 characters.", since that's all that stops it from being played.
+- *Seen:* "Play it" is disabled beside "Par 2", and the only reason shown is "Put Plum on a triangle
+  before giving her a leaf." The true one came once I chose Ruby. A refused sixth leaf does the same.
+
+### For the owner to decide
+
+- **There are larger puzzles than test/largest.mjs has.** README.md gives 114,000 positions as the most
+  that was found, and the test's largest with a par has 72,000. This one has par 43, and my search went
+  through 133,000. Opening it froze the page for 190 to 535 ms in 21 tries, once past the half second
+  that's allowed. The test's `deep` took 129 to 463 ms, so the machine was noisy, and I don't call it a
+  bug.
+
+      /#puzzle=BREVCwUDAQEAAAADAAAAAAEAAgIAAgAEAAAAAAQAAAIDAwAAAgAEAwQEAAEAAAE.SHVnZQ.2542189c
+
+- **The shortcuts need a Latin keyboard layout.** Sent as a Russian layout sends them, the A and T keys
+  did nothing.
+- **The paper's list clears the draft at each arrow key,** so looking through it by keyboard takes one
+  Undo for each press, and a reload before those loses the draft. README.md's rules allow this.
+
+### What else I tried, and found right
+
+- **The printout, folded:** a script read each of the twelve sheets' shapes, and folded them by the
+  printed steps. Fronts met backs, each ring closed with glue on glue, and both sides matched the screen,
+  with no mirroring. A name of 40 Ws still prints on one page, on every paper, and from a phone.
+- **The workshop:** 2,900 random steps, by mouse and by taps at 320 × 568, against a model made from
+  those folded sheets. Verdicts, highlights, idle leaves, Undo, reloads and the list agreed, through 70
+  uses of "Play it". I also tried an input method, Ctrl+Z, two tabs, a turned phone and 400% zoom.
+- **Drags:** let go off the paper, cancelled, with three fingers, as a scroll, and with a right click, a
+  key or a hint in the middle.
+- **A win that's still moving:** a reload, Undo, Enter, and opening the workshop.
+- **Links:** Back and Forward after a removal, and one that arrives while a dialog is open.
+- **Storage:** blocked, cleared by another tab, and holding a save without the offer to undo a Restart.
+- **A light high-contrast theme,** in the game and the workshop.
+
+I didn't try another browser, a real screen reader or real paper either.
