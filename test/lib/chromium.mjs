@@ -1,11 +1,13 @@
-// Drives the built site in Chromium, for what a page test can't see: real time, and a clipboard
-// that refuses.
+// Drives the built site in Chromium, for what a page test can't see: real time, tabs that run at
+// once, and a clipboard that refuses.
 import { spawn, spawnSync } from "node:child_process"
 import { once } from "node:events"
-import { mkdtempSync, readFileSync, rmSync } from "node:fs"
+import { mkdtempSync, readFileSync } from "node:fs"
+import { rm } from "node:fs/promises"
 import { createServer } from "node:http"
 import { tmpdir } from "node:os"
 import { extname, join } from "node:path"
+import { setTimeout as sleep } from "node:timers/promises"
 
 const types = { ".html": "text/html", ".js": "text/javascript", ".css": "text/css", ".svg": "image/svg+xml" }
 
@@ -20,7 +22,10 @@ function serve(request, response) {
 }
 
 // Runs `steps` with a tab, and then stops the browser and the server.
-export async function withTab(steps) {
+export const withTab = steps => withBrowser(async openTab => steps(await openTab()))
+
+// The same, but `steps` is given a function that opens a tab.
+export async function withBrowser(steps) {
   const names = [process.env.CHROME_PATH, process.env.CHROME, "chromium", "chromium-browser", "google-chrome"]
   const program = names.find(name => name && !spawnSync(name, ["--version"]).error)
   if (!program) throw new Error("Chromium wasn't found")
@@ -35,24 +40,46 @@ export async function withTab(steps) {
   const exited = once(browser, "exit")
 
   const waiting = new Map()
-  let lastId = 0, unread = "", sessionId
+  let lastId = 0, unread = ""
   browser.stdio[4].setEncoding("utf8").on("data", text => {
     const messages = (unread + text).split("\0")
     unread = messages.pop()
-    for (const message of messages.map(it => JSON.parse(it))) waiting.get(message.id ?? message.method)?.(message)
+    for (const message of messages.map(it => JSON.parse(it))) {
+      waiting.get(message.id ?? `${message.sessionId} ${message.method}`)?.(message)
+    }
   })
 
-  // Waits for the reply that has this id, or for the event that has this name.
+  // Waits for the reply that has this id, or for the event that has this tab and name.
   const hear = (key, what) => new Promise((resolve, reject) => {
     waiting.set(key, ({ result, error }) => error ? reject(new Error(error.message)) : resolve(result))
     setTimeout(() => reject(new Error(`Chromium didn't answer ${what}`)), 30_000).unref()
   })
 
-  function send(method, params = {}) {
+  function sendTo(sessionId, method, params = {}) {
     browser.stdio[3].write(JSON.stringify({ id: ++lastId, method, params, sessionId }) + "\0")
     return hear(lastId, `${method} ${JSON.stringify(params)}`)
   }
 
+  async function openTab({ background = false } = {}) {
+    const { targetId } = await sendTo(undefined, "Target.createTarget", { url: "about:blank", background })
+    const { sessionId } = await sendTo(undefined, "Target.attachToTarget", { targetId, flatten: true })
+    await sendTo(sessionId, "Page.enable")
+    return tabOf(origin, (method, params) => sendTo(sessionId, method, params), event => hear(`${sessionId} ${event}`, event))
+  }
+
+  try {
+    await steps(openTab)
+  } finally {
+    browser.kill()
+    await exited
+    server.close()
+
+    // Its other processes may write for a moment longer, and unlike `rmSync`, this looks again.
+    await rm(profile, { recursive: true, force: true, maxRetries: 10 })
+  }
+}
+
+function tabOf(origin, send, hear) {
   async function run(expression) {
     const reply = await send("Runtime.evaluate", { expression, awaitPromise: true, returnByValue: true, userGesture: true })
     if (reply.exceptionDetails) throw new Error(`${expression}: ${reply.exceptionDetails.exception.description}`)
@@ -64,7 +91,7 @@ export async function withTab(steps) {
   async function until(selector, wanted) {
     for (let tries = 0; tries < 1000; tries++) {
       if ((await text(selector))?.includes(wanted)) return
-      await new Promise(resolve => setTimeout(resolve, 20))
+      await sleep(20)
     }
 
     throw new Error(`${selector} has "${await text(selector)}", and not "${wanted}"`)
@@ -72,7 +99,7 @@ export async function withTab(steps) {
 
   async function visit(path) {
     for (const url of ["about:blank", origin + path]) {
-      await Promise.all([hear("Page.loadEventFired", url), send("Page.navigate", { url })])
+      await Promise.all([hear("Page.loadEventFired"), send("Page.navigate", { url })])
     }
 
     await until("h1", "Hidden Faces")
@@ -85,15 +112,16 @@ export async function withTab(steps) {
     new Promise(done => setTimeout(() => done(button.click())))
   }`)
 
-  try {
-    const { targetId } = await send("Target.createTarget", { url: "about:blank" })
-    sessionId = (await send("Target.attachToTarget", { targetId, flatten: true })).sessionId
-    await send("Page.enable")
-    await steps({ origin, send, run, text, until, visit, click })
-  } finally {
-    browser.kill()
-    await exited
-    server.close()
-    rmSync(profile, { recursive: true, force: true, maxRetries: 10 })
+  const texts = selector => run(`[...document.querySelectorAll(${JSON.stringify(selector)})].map(it => it.textContent)`)
+
+  // Presses the key for each of these letters.
+  async function press(letters) {
+    for (const key of letters) {
+      for (const type of ["keyDown", "keyUp"]) {
+        await send("Input.dispatchKeyEvent", { type, key, code: `Key${key.toUpperCase()}` })
+      }
+    }
   }
+
+  return { origin, send, run, text, texts, until, visit, click, press }
 }
