@@ -23,6 +23,10 @@ You can also make your own, and send it to a friend.
   other puzzles. A Restart at no moves changes nothing.
 - **The browser keeps** each puzzle's best score, moves and map, and its tabs share them. The page
   opens at the puzzle that was last played, or if that was won, at the first that's unsolved.
+- **Tabs can save at once.** What one saves never takes away a puzzle, a move or a best score that
+  another saved for a different puzzle. If two change the very same game, or the workshop's draft, at
+  the same moment, either change may stand, and both tabs then show it. The same goes for one puzzle's
+  best score, or its place in "My puzzles".
 
 It's written in Stet, whose pages are experimental. It has been tried only in Chromium.
 
@@ -71,7 +75,8 @@ F7 and B7 are the front and back of the seventh.
 - **A name** is trimmed, and is "My puzzle" if that leaves nothing. It has at most 40 characters,
   counted as Unicode code points, and a longer one has to be shortened before the puzzle is played.
 - **"Play it"** needs a par. It adds the puzzle to "My puzzles", newest first, and opens it as the one
-  last played. There it works as the twelve do. After a win, "Next puzzle" goes to the first unsolved
+  last played. Two that are added at the same moment are in the same order in every tab.
+  There it works as the twelve do. After a win, "Next puzzle" goes to the first unsolved
   of the twelve, and "That's every puzzle solved" counts only those.
 - **A puzzle is its paper, ladybugs and leaves,** idle ones included. One that's already listed keeps
   its name and its place. None shares a game or a score with another layout, or with the twelve, even
@@ -96,8 +101,7 @@ F7 and B7 are the front and back of the seventh.
 
 The proofs are about the game's model, and stop at the page. So for every rule below, it's only tested
 that the page shows what the model says, that buttons, keys and drags do what they should, and that
-changes are saved and come back as they were. Saving has a known bug: when two tabs save at nearly the
-same moment, a puzzle or a move can be lost (see REVIEWS.md).
+changes are saved and come back as they were.
 
 The proofs also say nothing about a call that panics, and take a puzzle's start as given. Which face
 each panel gets, and where the twelve's ladybugs begin, are only tested.
@@ -123,12 +127,13 @@ in a stack that a pinch can open.
 | A game or best score belongs only to the puzzle that it was played on. | Only that each layout has a save key of its own, which none of the twelve has, and that a score goes under the key that its puzzle gives. | That a homemade puzzle gives its layout's key, and that the twelve's keys differ. That games are saved, and scores read, by that key. That the order of building makes no difference to a layout. |
 | A link opens exactly the puzzle that it was copied from, or none. | The text after a link's `#` reads back as the same layout and name, if the name is trimmed. That an accepted text is exactly the link of what it opens is checked on every call. | That a link is refused, and saves nothing, if it's cut short or has one character lost, added or changed. Worse damage gets past its checksum about once in four billion times. |
 | The workshop keeps its limits. | Everything is on the strip, and a panel has at most one leaf. A ladybug has at most five, and none unless she's on the strip. A leaf is refused just when it would be her sixth or she isn't there, and that changes nothing. A name has 1 to 40 characters. | The highlights and idle marks, trimming, and the workshop's Undo. |
-| "My puzzles" lists a layout once, under its first name. | Adding a puzzle to the list changes no name that's on it, and removing one takes off no other. "Remove" acts only after a yes. | The order, and that nothing else takes a puzzle off the list. The bug in saving can. |
+| "My puzzles" lists a layout once, under its first name. | Adding a puzzle to the list changes no name that's on it, and removing one takes off no other. "Remove" acts only after a yes. | The order, and that nothing else takes a puzzle off the list. |
+| One tab's save takes nothing from another puzzle. | Only that a puzzle's saved name, or its removal, changes no other puzzle on the list. | That each puzzle's game, score and name are saved apart, and that a tab writes only those that it changed. |
 
-As for forging a score: it's proved that only five functions save anything, that no storage slot but
-the scores' own has the key "scores", and that nothing writes that key by `Storage.set` or the browser's
-own API. It's only tested that those five don't write it by `Storage.set_if_unchanged`, and that the
-scores' own slot is given nothing but wins.
+As for forging a score: it's proved that only six functions save anything, that only scores.stet can
+open a ledger or a slot on the scores' keys, and that nothing else writes those keys by `Storage.set` or
+the browser's own API. It's only tested that those six don't write them by `Storage.set_if_unchanged`,
+and that the scores' own ledger is given nothing but wins.
 
 This is how far the tests go:
 
@@ -158,7 +163,11 @@ This is how far the tests go:
 - **A win on nine screens,** from four places on the page each: that none of the hexagon is scrolled
   away, and that the whole win shows on the five that are upright. On a phone that's held sideways,
   the verdict's buttons may be below the screen.
-- **A game of each puzzle that runs past twice par:** what's stored under "scores", after every key.
+- **A game of each puzzle that runs past twice par:** what's stored under the scores' keys, after every
+  key.
+- **Tabs at once:** ten drawn runs in two tabs that hear nothing of each other until the end, against
+  the same steps taken in turn. test/tabs_at_once.mjs opens links together and during play in real
+  tabs, and has two of them change one game and the draft.
 - **After each event in a page test,** three `tested claim`s in play.stet check that each puzzle has
   its own game, that a hint is the solver's next move, and that moving paper is making an allowed
   move to or from the game's position.
@@ -168,8 +177,14 @@ This is how far the tests go:
 | In site/src | What it has |
 |-|-|
 | rules/ | Plain types and functions, with most of the claims. Start with strip, pat, hexagon and ladybugs, and for homemade puzzles, layout. |
-| play.stet, motion.stet, saves.stet, scores.stet, commands.stet, draft.stet, homemade.stet, links.stet | The page's state, and what changes it. The claims about saving are in app.stet, scores.stet and rules/best.stet. |
+| play.stet, motion.stet, ledgers.stet, saves.stet, scores.stet, commands.stet, draft.stet, homemade.stet, links.stet | The page's state, and what changes it. The claims about saving are in app.stet, scores.stet and rules/best.stet. |
 | views/ | The drawing, with a style sheet beside each file. |
+
+Each puzzle's game, best score and entry in "My puzzles" has a storage key of its own, which starts with
+"games/", "scores/" or "homemade/". Earlier versions kept each kind under one key. Those are still read,
+for whatever has no key of its own, and never written, since two tabs could be converting them at once.
+`storage.records` also keeps items apart, but it reads and writes a moment late, so the page couldn't
+open at once on its saved game, and a reload straight after a move could be asked about.
 
 The page uses Stet's look, icons, dialogs, toasts, shortcuts and list keys, and extra/undo in the
 workshop. It leaves four parts that might have fitted. The game doesn't use extra/undo, which keeps

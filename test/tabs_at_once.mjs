@@ -80,3 +80,25 @@ for (const name of ["Two", "Big"]) {
     await soon(async () => assert.equal(await later.text("#moves"), `${moves}`))
   }))
 }
+
+test("two tabs that change one game, or the draft, at once end up showing the same", () => withBrowser(async openTab => {
+  const tabs = await Promise.all([openTab(), openTab()])
+  await reloadAll(tabs)
+  const expectSame = read => soon(async () => assert.deepEqual(await read(tabs[0]), await read(tabs[1])))
+  for (const tab of tabs) await tab.click("Puzzle 12")
+  for (let round = 0; round < 10; round++) {
+    await Promise.all([tabs[0].press("at"), tabs[1].press("tvt")])
+    await expectSame(tab => tab.texts("#moves, #found, .where, .moves small"))
+  }
+
+  for (const tab of tabs) {
+    await tab.click("Make your own")
+    await tab.until("dialog", "Play it")
+    await tab.run(`document.querySelector(".naming input").focus()`)
+  }
+
+  for (let round = 0; round < 10; round++) {
+    await Promise.all(tabs.map((tab, i) => tab.send("Input.insertText", { text: `${i}` })))
+    await expectSame(tab => tab.run(`document.querySelector(".naming input").value`))
+  }
+}))

@@ -6,6 +6,7 @@ import widgets/toasts
 import ./commands
 import ./draft
 import ./homemade
+import ./ledgers
 import ./links
 import ./play
 import ./saves
@@ -24,16 +25,29 @@ import ./views/workshop { Workshop }
 // No handler can save anything, other than through these.
 claim never uses Storage.set except [
   saves.save,
+  saves.make_latest,
   scores.record,
   homemade.add,
   homemade.remove,
   draft.save,
 ]
 
-// Even they can't forge a score with a slot of their own, a plain write or the browser's own API.
-// That leaves `set_if_unchanged`, which is how a slot saves, so only the tests watch that.
-claim before storage.slot(key) { key != "scores" or scores.none_yet called }
+// Even they can't forge a score with a ledger or a slot of their own, a plain write or the
+// browser's own API. That leaves `set_if_unchanged`, which is how a slot saves, so only the tests
+// watch that.
+claim before ledgers.ledger(book) { book != :scores or scores.none_yet called }
+claim before storage.slot(key) { not key.starts_with("scores") or scores.none_yet called }
 claim before Storage.set(_, key, _) { key != "scores" }
+
+// A slot sets texts aside under keys that have these endings, which no puzzle's key has.
+claim before Storage.set(_, key, _) {
+  if key.starts_with("scores/")
+      and not key.ends_with(".unread")
+      and not key.ends_with(".replaced") {
+    any ledgers.storage_key(book, _) returned made { book == :scores and made == key }
+  }
+}
+
 claim never uses Storage.set except [Storage.set, Storage.set_if_unchanged]
 
 // A puzzle only leaves the list when the player has said yes.

@@ -146,6 +146,11 @@ pub fn everything_saved(tab: BrowserTab) -> List<(Text, Text?)> {
   tab.stored_keys(:local).sorted().map(key => (key, tab.stored(:local, key)))
 }
 
+// What's saved under each key that starts with this.
+pub fn saved_under(tab: BrowserTab, prefix: Str) -> List<(Text, Text?)> {
+  everything_saved(tab).filter(((key, _)) => key.starts_with(prefix))
+}
+
 // The link that's on the clipboard, without the site's name.
 pub fn copied_link(tab: BrowserTab) -> Text {
   link = tab.copied() else panic("nothing was copied")

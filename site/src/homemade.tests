@@ -115,6 +115,23 @@ test "only a tab that's showing a removed puzzle leaves it, for the first unsolv
 test "a tab that hears late of a puzzle's removal and return shows its new name" {
   tab = open_tab(link_to(puzzles[0].layout(), "Old"))
   play_out(tab, "T")
-  tab.store(:local, "homemade", (tab.stored(:local, "homemade") else "").replace("Old", "New"))
+  key = "homemade/{puzzles[0].layout().code()}"
+  tab.store(:local, key, (tab.stored(:local, key) else "").replace("Old", "New"))
   expect standing(tab) == "New | 1 | 2 | –"
+}
+
+test "a list that an earlier version saved keeps its order, and can be added to and removed from" {
+  tab = open_blank_tab()
+  labels = [1, 2, 0].map(i => "\"{puzzles[i].layout().code()}\":\{\"name\":\"Old {i}\",\"par\":9}")
+  tab.store(:local, "homemade", "\{\"labels\":\{{labels.join(",")}}}")
+  tab.visit(link_to(puzzles[3].layout(), "New"))
+  tab.visit(link_to(puzzles[2].layout(), "Renamed"))
+  expect text_of(tab, "#my-puzzles .name") == "New | Old 0 | Old 2 | Old 1"
+  tab.click("Remove Old 2")
+  tab.click("Remove")
+  tab.reload()
+  expect text_of(tab, "#my-puzzles .name") == "New | Old 0 | Old 1"
+  tab.visit(link_to(puzzles[2].layout(), "Back"))
+  tab.reload()
+  expect text_of(tab, "#my-puzzles .name") == "Back | New | Old 0 | Old 1"
 }

@@ -159,11 +159,12 @@ pub fn open_homemade(recipe: Recipe) -> Bool {
   true
 }
 
-// The same, but it's also listed, and becomes the one that was last played.
+// The same, but it's also listed, and becomes the one that was last played. Its game isn't saved,
+// since that could take back a move that another tab has just made in it.
 pub fn add_homemade(recipe: Recipe) -> Bool {
   if not open_homemade(homemade.listed(recipe.layout) else recipe) { return false }
   homemade.add(@game.puzzle)
-  saves.save(@game)
+  saves.make_latest(@game.puzzle)
   true
 }
 

@@ -1,5 +1,8 @@
+import random
 import test_tabs { BrowserTab, css, open_blank_tab, open_tab, wait }
-import ./helpers { everything_saved, face_in, link_to, my_puzzles, play_out, standing, text_of }
+import ./helpers {
+  everything_saved, face_in, link_to, my_puzzles, play_out, saved_under, standing, text_of,
+}
 import ./rules/puzzles { puzzles }
 import ./rules/recipe { Name }
 
@@ -48,6 +51,80 @@ test "with no room to save, the game goes on and says so" {
   expect text_of(tab, "#moves") == "3"
 }
 
+test "what there was no room for is saved later, unless another tab has played that puzzle since" {
+  tab = open_tab("/")
+  tab.set_storage_full(true)
+  for number in [1, 2] {
+    tab.click("Puzzle {number}")
+    play_out(tab, "TT")
+  }
+
+  expect tab.count(css(".toast"), showing: "couldn't be saved") == 1
+  tab.set_storage_full(false)
+  tab.store(:local, "games/The Other Way Round", `{"moves":["turn_over"]}`, is_heard: false)
+  tab.click("Puzzle 3")
+  play_out(tab, "T")
+  expect tab.count(css(".toast")) == 0
+  tab.reload()
+  for (number, moves) in [(1, "2"), (2, "1"), (3, "1")] {
+    tab.click("Puzzle {number}")
+    expect text_of(tab, "#moves") == moves
+  }
+}
+
+test "a game that can't be read starts over by itself, and its text is set aside" {
+  tab = open_blank_tab()
+  tab.store(:local, "games", `{"games":{"First Fold":{"moves":["turn_over","turn_over"]}}}`)
+  tab.store(:local, "games/First Fold", "[oops")
+  tab.store(:local, "games/The Other Way Round", `{"moves":["turn_over"]}`)
+  tab.visit("/")
+  expect text_of(tab, "#moves") == "0"
+  play_out(tab, "A")
+  tab.reload()
+  expect text_of(tab, "#moves") == "1" and tab.stored(:local, "games/First Fold.unread") == "[oops"
+  tab.click("Puzzle 2")
+  expect text_of(tab, "#moves") == "1"
+}
+
+// These are the texts that the last version to use one slot for each kind of save really wrote.
+const code = "AAQJCAAAAgAAAAAAAAAAAAADAAAAAAA"
+
+const older_saves: List<(Text, Text?)> = [
+  ("homemade", `{"labels":{"` + code + `":{"name":"One","par":2}}}`),
+  ("draft", `{"code":"AAAAAAAAAAAAAAAAAAAAAAAAAAAAAAA","name":"later"}`),
+  ("scores", `{"best":{"First Fold":2}}`),
+  (
+    "games",
+    `{"games":{"First Fold":{"moves":[{"pinch":"up"},{"pinch":"down"}],`
+      + `"walked":[["daisy","clover"],["rose","daisy"],["clover","rose"]],"set_aside":[]},`
+      + `"Three’s Company":{"moves":[],`
+      + `"walked":[["daisy","clover"],["rose","daisy"],["clover","rose"],["marigold","clover"]],`
+      + `"set_aside":[{"pinch":"up"},{"pinch":"down"},{"pinch":"down"}]},`
+      + `"homemade:`
+      + code
+      + `":{"moves":[{"pinch":"up"}],`
+      + `"walked":[["daisy","clover"],["rose","daisy"]],"set_aside":[]}},`
+      + `"latest":"homemade:`
+      + code
+      + `"}`,
+  ),
+]
+
+test "everything that an earlier version saved still opens, and play goes on from there" {
+  tab = open_on(older_saves, "tab")
+  expect standing(tab) == "One | 1 | 2 | –" and my_puzzles(tab) == "One | ☆☆☆"
+  tab.click("Puzzle 1")
+  expect standing(tab) == "First Fold | 2 | 2 | 2"
+  tab.click("Puzzle 6")
+  tab.click("Undo")
+  tab.reload()
+  expect text_of(tab, "#title, #moves") == "Three’s Company | 3"
+  tab.click("One")
+  expect standing(tab) == "One | 1 | 2 | –"
+  tab.click("Make your own")
+  expect tab.value("Name") == "later"
+}
+
 test "another tab's move ends a hint and a flex here, but only if it's in this puzzle" {
   (one, another) = (open_tab("/"), open_tab("/"))
   another.click("Puzzle 2")
@@ -83,7 +160,6 @@ table Player | index: Int | win: Str {
 }
 
 type Deed = open_link | open_original | turn_over | win | undo | restart | remove
-type Deeds = List<Deed> where it.size <= 6
 
 fn carry_out(tab: BrowserTab, player: Player, deeds: [Deed]) {
   for deed in [Deed.open_original][..] + deeds {
@@ -151,11 +227,19 @@ fn expect_nothing_lost(earlier: [Deed], anns: [Deed], bobs: [Deed]) {
   expect work_in(ann) == wanted and work_in(bob) == wanted
 }
 
-test "two tabs that save different puzzles at once end up with all that they would in turn" (
-  earlier: Deeds,
-  anns: Deeds,
-  bobs: Deeds,
-) {
+// A run takes seconds, so there are a few long ones, and not the hundreds that parameters would
+// get.
+test "two tabs that save different puzzles at once end up with all that they would in turn" {
   set_time_limit(240s)
-  expect_nothing_lost(earlier, anns, bobs)
+  seed = each(0..10)
+  var rng = random.new(u64(seed))
+  deeds = List.filled_by(24, _ => Deed.all[rng.below(Deed.all.size)])
+  expect_nothing_lost(deeds[..8 * (seed % 2)], deeds[8..16], deeds[16..])
+}
+
+test "opening a link saves no game, so it can't take back a move even in its own puzzle" {
+  tab = open_tab(link_to(puzzles[0].layout(), "One"))
+  expect saved_under(tab, "games").is_empty()
+  play_out(tab, "T")
+  expect saved_under(tab, "games").size == 1
 }

@@ -1,5 +1,5 @@
 import test_tabs { BrowserTab, css, open_blank_tab, open_tab, wait }
-import ./helpers { face_in, letter_for, play_out, text_of }
+import ./helpers { face_in, letter_for, play_out, saved_under, text_of }
 import ./rules/solver { solve }
 
 with test_tabs
@@ -142,7 +142,7 @@ test "a long game that was never won leaves no score" {
 }
 
 // Turning over twice changes nothing but the count, so this game runs past every limit for stars.
-test "in each puzzle, nothing is saved under the scores' key until a win, and then just its count" {
+test "in each puzzle, nothing is saved under the scores' keys until a win, and then just its count" {
   set_time_limit(120s)
   index = each(0..puzzles.size)
   puzzle = puzzles[index]
@@ -154,15 +154,29 @@ test "in each puzzle, nothing is saved under the scores' key until a win, and th
     + ["h", "shift+r", "z", "z", "t"]
     + moves.map(move => letter_for(move).lower_ascii())
   for key in keys {
-    expect tab.stored(:local, "scores") is none
+    expect saved_under(tab, "scores").is_empty()
     tab.press(key)
   }
 
-  earned = "\{\"best\":\{\"{puzzle.title}\":{3 * puzzle.par + 2}}}"
+  score = "\{\"best\":\{\"{puzzle.title}\":{3 * puzzle.par + 2}}}"
+  earned: List<(Text, Text?)> = [("scores/{puzzle.title}", score)]
   for key in ["t", "shift+r", "z", "z", "z", "shift+r"] {
-    expect tab.stored(:local, "scores") == earned
+    expect saved_under(tab, "scores") == earned
     tab.press(key)
   }
 
-  expect tab.stored(:local, "scores") == earned
+  expect saved_under(tab, "scores") == earned
+}
+
+test "a worse win never replaces a score that an earlier version or an unheard tab saved" {
+  tab = open_tab("/")
+  (key, is_heard) = each(("scores", true), ("scores/First Fold", false))
+  tab.store(:local, key, `{"best":{"First Fold":4}}`, is_heard: is_heard)
+  for (letters, best) in [("TTTTAV", "4"), ("AV", "2")] {
+    play_out(tab, letters)
+    tab.click("Play again")
+    expect text_of(tab, "#best") == best
+    tab.reload()
+    expect text_of(tab, "#best") == best
+  }
 }

@@ -5,7 +5,7 @@ import ./game { Game }
 // Scores go by their puzzles' keys. Other files can't write `best`, so wherever they get a Scores,
 // the only way to put a score in it is with a game that's won.
 pub type Scores { pub readonly best: Map<Text, Int> = Map() }
-pub Scores is Json
+pub Scores is Json { is_saved = true }
 
 pub fn Scores.new() -> Scores {
   claim result.best.is_empty()

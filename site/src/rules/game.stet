@@ -71,7 +71,7 @@ pub data Progress {
   set_aside: List<Move> = [],
 }
 
-pub Progress is Json
+pub Progress is Json { is_saved = true }
 
 pub fn Game.progress(self) -> Progress {
   Progress {

@@ -5,21 +5,38 @@ import ./puzzles { Puzzle }
 import ./recipe { Name, Recipe }
 
 // The par is only kept for the list's stars. It's worked out afresh when the puzzle is opened.
-data Label { name: Name, par: Int }
-Label is Json
+// A newer label has a higher place, and those that earlier versions saved all have 0.
+pub data Label { name: Name, par: Int, place: Int = 0 }
+pub Label is Json { is_saved = true }
 
-// Labels go by their layouts' codes, oldest first, so no layout can be listed twice.
+// Labels go by their layouts' codes, so no layout can be listed twice.
 pub type Shelf { labels: Map<Text, Label> = Map() }
 pub Shelf is Json
 
 pub fn Shelf.new() -> Shelf { Shelf {} }
+
+// This shelf, with each of these codes' labels put on, replaced or taken off.
+pub fn Shelf.relabeled(self, changes: Map<Text, Label?>) -> Shelf {
+  claim every code: Text {
+    result.labels.get(code) == if changes.has(code) { changes[code] } else { @labels.get(code) }
+  }
+
+  var labels = copy @labels
+  labels.retain((code, _) => not changes.has(code))
+  for code, change in changes {
+    if change is some(label) { labels[code] = label }
+  }
+
+  Shelf { labels }
+}
 
 pub data Listing { recipe: Recipe, par: Int }
 
 // Newest first. A code that was damaged in the browser's storage is left out.
 pub fn Shelf.listings(self) -> List<Listing> {
   var listings = List<Listing>()
-  for code, label in @labels {
+  for code in @codes_by_age() {
+    label = @labels[code]
     layout = Layout.read(code) else continue
     listings.push(Listing { recipe: Recipe { layout, name: label.name }, par: label.par })
   }
@@ -27,8 +44,19 @@ pub fn Shelf.listings(self) -> List<Listing> {
   listings.reversed()
 }
 
+// Labels that two tabs add at once share a place. They go by their codes, so that every tab agrees,
+// while those at 0 keep the order that they were saved in.
+fn Shelf.codes_by_age(self) -> List<Text> {
+  @labels.keys().sorted_by(code => {
+    place = @labels[code].place
+    (place, if place == 0 { Text("") } else { copy code })
+  })
+}
+
+pub fn Shelf.label_of(self, layout: Layout) -> Label? { @labels.get(layout.code()) }
+
 // The name that a layout is listed under, if it's listed.
-pub fn Shelf.name_of(self, layout: Layout) -> Name? { @labels.get(layout.code())?.name }
+pub fn Shelf.name_of(self, layout: Layout) -> Name? { @label_of(layout)?.name }
 
 // Lists a homemade puzzle. One that's already listed keeps its name and its place.
 pub fn Shelf.add(edit self, puzzle: Puzzle) {
@@ -40,7 +68,9 @@ pub fn Shelf.add(edit self, puzzle: Puzzle) {
 
   recipe = puzzle.recipe else panic("only a homemade puzzle can be listed")
   code = recipe.layout.code()
-  if not @labels.has(code) { @labels[code] = Label { name: recipe.name, par: puzzle.par } }
+  if @labels.has(code) { return }
+  place = (@labels.values().map(label => label.place).max() else 0) + 1
+  @labels[code] = Label { name: recipe.name, par: puzzle.par, place }
 }
 
 pub fn Shelf.remove(edit self, layout: Layout) {

@@ -1,7 +1,7 @@
 import test_tabs { BrowserTab, css, open_blank_tab, open_tab, wait }
 import ../helpers {
-  artwork_for, artwork_in, choose_paper, copy_puzzle, judgment, outline_in, panels_with, standing,
-  text_of,
+  artwork_for, artwork_in, choose_paper, copy_puzzle, judgment, outline_in, panels_with,
+  saved_under, standing, text_of,
 }
 import ../rules/helpers as layouts { every_panel }
 import ../rules/layout { Paper }
@@ -157,14 +157,15 @@ test "no key in the workshop reaches the game, even once Undo has disabled itsel
   tab = open_tab("/")
   tab.resize(1280, 800)
   press_all(tab, "t t")
-  games = tab.stored(:local, "games")
+  games = saved_under(tab, "games")
+  expect games.size == 1
   tab.click("Make your own")
   for target in ["F1", "Undo", "Plum", "Name"] {
     tab.click(target)
     wait(100ms)
     for key in ["t", "a", "v", "z", "h", "shift+r"] {
       tab.press(key)
-      expect tab.stored(:local, "games") == games and tab.count(css(".hinted")) == 0
+      expect saved_under(tab, "games") == games and tab.count(css(".hinted")) == 0
     }
   }
 
