@@ -1,5 +1,7 @@
-import test_tabs { BrowserTab, css, open_blank_tab, wait }
-import ./helpers { link_to, my_puzzles, standing, text_of }
+import test_tabs { BoundingBox, BrowserTab, css, open_blank_tab, wait }
+import ./helpers {
+  everything_saved, link_to, my_puzzles, panels_with, put_ladybug, standing, tap_leaves, text_of,
+}
 import ./rules/plane { Point }
 import ./rules/puzzles { puzzles }
 
@@ -92,4 +94,99 @@ test "both halves of a double click count on a button or a corner that stays put
 
     expect text_of(tab, "#moves") == moves
   }
+}
+
+// All that can be pressed now to change the game, or leave it.
+fn controls_in(tab: BrowserTab) -> List<Text> {
+  controls = [0, 1, 2, 3, 4, 5].map(corner => css("[data-corner='{corner}']"))
+    + ["Pinch up", "Pinch down", "Turn over", "Undo", "Restart", "Play again", "Next puzzle"]
+    + ["daisy", "clover"].map(face => css("[data-destination={face}]"))
+  controls.filter(it => tab.count(it) == 1 and tab.is_enabled(it))
+}
+
+// A point of the window that's well inside both boxes, if there is one.
+fn shared_point(one: BoundingBox, another: BoundingBox) -> Point? {
+  (left, right) = (max(one.x, another.x), min(one.x + one.width, another.x + another.width))
+  (top, bottom) = (max(one.y, another.y), min(one.y + one.height, another.y + another.height))
+  if right - left < 20.0 or bottom - top < 20.0 { return none }
+  Point { x: (left + right) / 2.0, y: (top + bottom) / 2.0 }
+}
+
+fn expect_just_first_tap(tab: BrowserTab, first: Str, second: Str, spot: Point) {
+  wait(1s)
+  press(tab, :finger, first, spot)
+  wait(120ms)
+  before = (second, standing(tab), everything_saved(tab))
+  press(tab, :finger, second, spot)
+  expect (second, standing(tab), everything_saved(tab)) == before
+}
+
+fn start_over(tab: BrowserTab, keys: Str) {
+  for key in "shift+r {keys}".words() { tab.press(key) }
+  wait(1s)
+}
+
+// A puzzle's name scrolls up to the game. A win scrolls down to its buttons, and with reduced
+// motion it does so at once.
+test "the second half of a double tap does nothing to any control that the first scrolled there" {
+  set_time_limit(240s)
+  (first, keys) = each((css("[data-corner='3']"), "a"), (Text("One"), "t t"))
+  tab = open_screen(:finger, 375, 500)
+  tab.set_reduced_motion(true)
+  start_over(tab, keys)
+  scroll(tab, first, 450.0)
+  press(tab, :finger, first, middle_of(tab, first))
+  landings = controls_in(tab).map(it => (it, tab.bounding_box(it)))
+  var tried = 0
+  for (second, landing) in landings {
+    start_over(tab, keys)
+    scroll(tab, first, (landing.y + landing.height / 2.0).clamp(30.0, 470.0))
+    spot = shared_point(tab.bounding_box(first), landing) else continue
+    expect_just_first_tap(tab, first, second, spot)
+    tried += 1
+  }
+
+  expect tried > 0
+}
+
+test "nor to any that was behind a dialog" {
+  set_time_limit(240s)
+  (opener, first) =
+    each(("Remove One", "Cancel"), ("How to play", "Close"), ("Make your own", "Close"))
+  tab = open_screen(:finger, 375, 667)
+  start_over(tab, "t t")
+  tab.click(opener)
+  wait(1s)
+  (button, level) = (tab.bounding_box(first), middle_of(tab, first).y)
+  tab.press("escape")
+  var tried = 0
+  for second in controls_in(tab) {
+    scroll(tab, second, level)
+    spot = shared_point(button, tab.bounding_box(second)) else continue
+
+    // A click would scroll to the opener.
+    tab.fire_event(opener, "click")
+    expect_just_first_tap(tab, first, second, spot)
+    tried += 1
+  }
+
+  expect tried > 0
+}
+
+test "a double tap in the workshop puts nothing on the panel that its first half moved there" {
+  set_time_limit(120s)
+  tab = open_screen(:finger, 320, 568)
+  tab.click("Make your own")
+  put_ladybug(tab, :plum, 9)
+  tap_leaves(tab, :plum, "F7")
+  tab.scroll_by(css(".workshop"), 0.0, 2000.0)
+  wait(1s)
+
+  // Taking off her idle leaf takes some lines from the foot of the workshop, so the strip moves
+  // down.
+  spot = middle_of(tab, "F7").minus(Point { x: 0.0, y: 10.0 })
+  press(tab, :finger, "F7", spot)
+  wait(120ms)
+  press(tab, :finger, "F6", spot)
+  expect panels_with(tab, ":has(.leaf)") == ""
 }
