@@ -11,6 +11,8 @@ You can also make your own, and send it to a friend.
 - **A ladybug steps across** when the underside folds her against a leaf of her color. The mirror
   shows who would go, and the map shows the faces found so far.
 - **Go back to a face** by tapping it on the map, or with Tab and then Enter or Space.
+- **A double click or tap** does nothing with its second half to whatever the first uncovered, or
+  scrolled under it. That lasts half a second. Quick presses on a control that stays put all count.
 - **Par** is the fewest moves possible, and earns three stars. Up to twice par earns two. Undo and
   hints are free.
 - **A win ends the game.** Nothing then makes a move, shifts the paper or offers to. Undo, Restart and
@@ -128,6 +130,7 @@ in a stack that a pinch can open.
 | A link opens exactly the puzzle that it was copied from, or none. | The text after a link's `#` reads back as the same layout and name, if the name is trimmed. That an accepted text is exactly the link of what it opens is checked on every call. | That a link is refused, and saves nothing, if it's cut short or has one character lost, added or changed. Worse damage gets past its checksum about once in four billion times. |
 | The workshop keeps its limits. | Everything is on the strip, and a panel has at most one leaf. A ladybug has at most five, and none unless she's on the strip. A leaf is refused just when it would be her sixth or she isn't there, and that changes nothing. A name has 1 to 40 characters. | The highlights and idle marks, trimming, and the workshop's Undo. |
 | "My puzzles" lists a layout once, under its first name. | Adding a puzzle to the list changes no name that's on it, and removing one takes off no other. "Remove" acts only after a yes. | The order, and that nothing else takes a puzzle off the list. |
+| No move is made but one that the player chose. | | That a double press's second half changes nothing that has just come under it, and that one on a control which stays put counts. |
 | One tab's save takes nothing from another puzzle. | Only that a puzzle's saved name, or its removal, changes no other puzzle on the list. | That each puzzle's game, score and name are saved apart, and that a tab writes only those that it changed. |
 
 As for forging a score: it's proved that only six functions save anything, that only scores.stet can
@@ -165,6 +168,8 @@ This is how far the tests go:
   the verdict's buttons may be below the screen.
 - **A game of each puzzle that runs past twice par:** what's stored under the scores' keys, after every
   key.
+- **Double taps:** each of the game's controls that can be lined up behind a dialog's button, or under a
+  puzzle's name or a winning tap as the page scrolls, on a phone.
 - **Tabs at once:** ten drawn runs in two tabs that hear nothing of each other until the end, against
   the same steps taken in turn. test/tabs_at_once.mjs opens links together and during play in real
   tabs, and has two of them change one game and the draft.
@@ -177,7 +182,7 @@ This is how far the tests go:
 | In site/src | What it has |
 |-|-|
 | rules/ | Plain types and functions, with most of the claims. Start with strip, pat, hexagon and ladybugs, and for homemade puzzles, layout. |
-| play.stet, motion.stet, ledgers.stet, saves.stet, scores.stet, commands.stet, draft.stet, homemade.stet, links.stet | The page's state, and what changes it. The claims about saving are in app.stet, scores.stet and rules/best.stet. |
+| play.stet, motion.stet, ledgers.stet, saves.stet, scores.stet, commands.stet, presses.stet, draft.stet, homemade.stet, links.stet | The page's state, and what changes it. The claims about saving are in app.stet, scores.stet and rules/best.stet. |
 | views/ | The drawing, with a style sheet beside each file. |
 
 Each puzzle's game, best score and entry in "My puzzles" has a storage key of its own, which starts with

@@ -9,6 +9,7 @@ import ./homemade
 import ./ledgers
 import ./links
 import ./play
+import ./presses
 import ./saves
 import ./scores
 import ./views/brief { Brief }
@@ -66,7 +67,12 @@ view Page() {
     if links.follow() { @sheet = none }
   }
 
-  <div class="page dark" class.won={play.game.is_won()} on.keydown={commands.hear(event)}>
+  <div
+    class="page dark"
+    class.won={play.game.is_won()}
+    on.keydown={commands.hear(event)}
+    on.pointerup={presses.hear_release(event)}
+  >
     <header class="masthead">
       <h1>"The Hexagon’s " <em>"Hidden Faces"</em></h1>
       <Picker/>

@@ -1,6 +1,7 @@
 // The big hexagon, which can be pinched and turned with a mouse or a finger.
 import ../motion
 import ../play
+import ../presses
 import ../rules/grip { handle_radius, handles }
 import ../rules/plane { Point }
 import ../rules/pose { corner_point }
@@ -26,7 +27,7 @@ pub view Tabletop() {
     class.playing={not play.game.is_won()}
     class.moving={motion.current is not none}
     on.pointerdown={
-      if event.button == 0 {
+      if event.button == 0 and not presses.is_stray(event) {
         play.take_hold(event.id, point_under(event), slack_for(event))
       }
     }
