@@ -77,3 +77,16 @@ test "a draft that can't be read opens blank, and can be changed even with no ro
   tab.click("Undo")
   expect judgment(tab) == "Already gathered"
 }
+
+test "a name that's typed after Escape is a change of its own" {
+  tab = open_tab("/")
+  tab.click("Make your own")
+  tab.type("Name", "first")
+  for key in ["escape", "a"] { tab.press(key) }
+  tab.click("Make your own")
+  tab.type("Name", "second")
+  for earlier in ["first", ""] {
+    tab.click("Undo")
+    expect tab.value("Name") == earlier
+  }
+}
