@@ -1,5 +1,8 @@
 import test_tabs { BrowserTab, css, open_blank_tab, open_tab }
-import ./helpers { choose_paper, copy_puzzle, judgment, panels_with, put_ladybug, tap_leaves }
+import ./helpers {
+  choose_paper, copy_puzzle, judgment, link_to, panels_with, put_ladybug, tap_leaves,
+}
+import ./rules/puzzles { puzzles }
 
 with test_tabs
 
@@ -88,5 +91,52 @@ test "a name that's typed after Escape is a change of its own" {
   for earlier in ["first", ""] {
     tab.click("Undo")
     expect tab.value("Name") == earlier
+  }
+}
+
+type Change = name | ladybug | leaf
+
+// What can come between two changes.
+type Pause = tab_key | other_control | close | escape | play_it | link
+
+fn make(tab: BrowserTab, change: Change, number: Int) {
+  match change {
+    :name => tab.type("Name", "Name {number}")
+    :ladybug => put_ladybug(tab, :plum, 7 + number)
+    :leaf => tap_leaves(tab, :ruby, "F{number}")
+  }
+}
+
+fn take_pause(tab: BrowserTab, pause: Pause) {
+  match pause {
+    :tab_key => tab.press("tab")
+    :other_control => tab.click("Sunny")
+    :close => tab.click("Close")
+    :escape => tab.press("escape")
+    :play_it => tab.click("Play it")
+    :link => tab.visit(link_to(puzzles[1].layout(), "Two"))
+  }
+
+  if tab.count(css(".workshop")) == 0 { tab.click("Make your own") }
+}
+
+test "Undo takes back any two changes one at a time, whatever came between them" {
+  set_time_limit(120s)
+  pause = each(Pause.all)
+  tab = open_tab("/")
+  copy_puzzle(tab, 1)
+  for first in Change.all {
+    for second in Change.all {
+      before = showing(tab)
+      make(tab, first, 1)
+      between = showing(tab)
+      take_pause(tab, pause)
+      make(tab, second, 2)
+      expect before != between and between != showing(tab)
+      for wanted in [between, before] {
+        tab.click("Undo")
+        expect showing(tab) == wanted
+      }
+    }
   }
 }
