@@ -72,7 +72,7 @@ F7 and B7 are the front and back of the seventh.
 - **The verdict** is "Add a ladybug", "Already gathered", "Can't be gathered" or "Par N". It's always
   of the strip as it's shown.
 - **The workshop's Undo** takes back every change, one at a time, and a run of typing in the name is
-  one change. The draft outlasts closing and reloading, and tabs share it. Its Undo is forgotten at a
+  one change, which ends however the field is left. The draft outlasts closing and reloading, and tabs share it. Its Undo is forgotten at a
   reload, or when another tab changes the draft.
 - **A name** is trimmed, and is "My puzzle" if that leaves nothing. It has at most 40 characters,
   counted as Unicode code points, and a longer one has to be shortened before the puzzle is played.

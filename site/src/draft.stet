@@ -52,7 +52,8 @@ pub fn rename(typed: Str) {
   @is_typing = true
 }
 
-pub fn stop_typing() { @is_typing = false }
+// This goes by coming to the field and not by leaving it, since a field that's removed isn't told.
+pub fn start_new_run() { @is_typing = false }
 
 pub fn seat(ladybug: Ladybug, triangle: Int) {
   var next = copy @layout

@@ -97,7 +97,7 @@ pub view Workshop(on.close) {
         autocomplete="off"
         value={draft.name}
         on.input={draft.rename(value)}
-        on.blur={draft.stop_typing()}
+        on.focus={draft.start_new_run()}
       />
     </label>
     <footer>
