@@ -158,3 +158,19 @@ test "a name is trimmed, and one that's too long has to be shortened" {
   tab.click("Play it")
   expect tab.count("Remove {"🐞".repeat(40)}") == 1 and text_of(tab, "#title") == "🐞".repeat(40)
 }
+
+const too_long = "A name can have at most 40 characters."
+
+test "a name that's too long is pointed out after a refused leaf" {
+  (ladybug, panels) = each((Ladybug.plum, "F1"), (Ladybug.ruby, "F1 F2 F3 F4 F5 F6"))
+  tab = open_tab("/")
+  copy_puzzle(tab, 1)
+  tap_leaves(tab, ladybug, panels)
+  expect text_of(tab, "#refusal") != ""
+  tab.type("Name", "First Fold with a name that is much too long")
+  expect tab.is_disabled("Play it") and tab.has_text(css("#refusal"), too_long)
+  tab.type("Name", "First Fold")
+  expect not tab.has_text(css("#refusal"), too_long)
+  tab.click("Play it")
+  expect my_puzzles(tab) == "First Fold | ☆☆☆"
+}
