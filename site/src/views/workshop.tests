@@ -1,3 +1,4 @@
+import random
 import test_tabs { BrowserTab, css, open_tab }
 import ../helpers {
   Artwork, artwork_in, build, choose_paper, copied_link, copy_puzzle, face_in, judgment, my_puzzles,
@@ -173,4 +174,30 @@ test "a name that's too long is pointed out after a refused leaf" {
   expect not tab.has_text(css("#refusal"), too_long)
   tab.click("Play it")
   expect my_puzzles(tab) == "First Fold | ☆☆☆"
+}
+
+test "after any steps, the workshop shows every reason that holds, and only those disable Play it" {
+  set_time_limit(120s)
+  var rng = random.new(u64(each(0..4)))
+  tab = open_tab("/")
+  copy_puzzle(tab, 1)
+  for _ in 0..40 {
+    ladybug = Ladybug.all[rng.below(4)]
+    match rng.below(7) {
+      0 | 1 => tab.type("Name", "x".repeat(39 + rng.below(4)))
+      2 => put_ladybug(tab, ladybug, 1 + rng.below(9))
+      3 => tab.click("Copy “First Fold”")
+      4 => if tab.is_enabled("Undo") { tab.click("Undo") }
+      else => {
+        before = panels_with(tab, ":has(.leaf.kind-{ladybug.name})")
+        tap_leaves(tab, ladybug, "F{1 + rng.below(9)}")
+        is_refused = panels_with(tab, ":has(.leaf.kind-{ladybug.name})") == before
+        expect text_of(tab, "#refusal").contains(ladybug.title) == is_refused
+      }
+    }
+
+    is_too_long = tab.value("Name").size > 40
+    expect text_of(tab, "#refusal").contains(too_long) == is_too_long
+    expect tab.is_disabled("Play it") == (is_too_long or not judgment(tab).starts_with("Par"))
+  }
 }
