@@ -76,6 +76,7 @@ F7 and B7 are the front and back of the seventh.
   reload, or when another tab changes the draft.
 - **A name** is trimmed, and is "My puzzle" if that leaves nothing. It has at most 40 characters,
   counted as Unicode code points, and a longer one has to be shortened before the puzzle is played.
+  The workshop says so whenever it's too long, beside any reason for refusing a leaf.
 - **"Play it"** needs a par. It adds the puzzle to "My puzzles", newest first, and opens it as the one
   last played. Two that are added at the same moment are in the same order in every tab.
   There it works as the twelve do. After a win, "Next puzzle" goes to the first unsolved

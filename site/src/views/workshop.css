@@ -24,6 +24,7 @@ h2 { font-size: 1.5rem }
 
 .workshop > footer { position: sticky; bottom: 0; gap: 0.4rem; margin: 0; padding: 0.6rem 0 0.9rem; border-top: 1px solid var(--border) }
 #refusal { flex: 1 0 100%; color: #ffb3a3 }
+#refusal span { display: block }
 #refusal:empty { position: absolute }
 #judgment { flex: 1; font: 700 1.3rem var(--font-heading); white-space: nowrap }
 #judgment.playable { color: var(--gold) }

@@ -102,10 +102,9 @@ pub view Workshop(on.close) {
     </label>
     <footer>
       <p id="refusal" role="alert">
-        if @refusal != "" {
-          {@refusal}
-        } else if @name is none {
-          "A name can have at most {max_name_length} characters."
+        if @refusal != "" { <span>{@refusal}</span> }
+        if @name is none {
+          <span>"A name can have at most {max_name_length} characters."</span>
         }
       </p>
       <p id="judgment" role="status" class.playable={@verdict is :par(_)}>{wording(@verdict)}</p>
