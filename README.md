@@ -24,13 +24,15 @@ You can also make your own, and send it to a friend.
   The status line offers that until the next move in that puzzle, through reloads, other tabs and
   other puzzles. A Restart at no moves changes nothing.
 - **The browser keeps** each puzzle's best score, moves and map, and its tabs share them. The page
-  opens at the puzzle that was last played, or if that was won, at the first that's unsolved.
+  opens at the puzzle that was last played, or if that was won, at the first that's unsolved. A save
+  that can't be read starts over.
 - **Tabs can save at once.** What one saves never takes away a puzzle, a move or a best score that
   another saved for a different puzzle. If two change the very same game, or the workshop's draft, at
   the same moment, either change may stand, and both tabs then show it. The same goes for one puzzle's
   best score, or its place in "My puzzles".
 
-It's written in Stet, whose pages are experimental. It has been tried only in Chromium.
+It's written in Stet, whose pages are experimental. It has been tried only in Chromium. The shortcuts
+need a Latin keyboard layout.
 
     stet run --watch    # serves it at http://127.0.0.1:8080
     stet test --scripts # runs the tests, which take some ten minutes and need Chromium
@@ -156,10 +158,12 @@ This is how far the tests go:
   moves in order. Who the status line names, after every trip in four puzzles. One trip is made by taps
   at 320 × 568, and again by keyboard alone. No test uses a real screen reader.
 - **The workshop:** every panel of each paper is read back, and tapped at 320 × 568. One puzzle is made
-  and won by taps, and again by keyboard alone.
-- **The largest puzzles,** in the built site: test/largest.mjs fails if a verdict, a hint, a trip or a
+  and won by taps, and again by keyboard alone. Undo is tried on a name, a ladybug and a leaf in
+  every pair, with six ways of leaving the field or the workshop between them. The reasons that it gives
+  are read back after each of 160 drawn steps.
+- **Large puzzles,** in the built site: test/largest.mjs fails if a verdict, a hint, a trip or a
   link takes two seconds, or the page freezes for half of one. Its searches go through up to 114,000
-  positions, which is the most that hill climbing found, and no layout has more than 171,072. The
+  positions. Some layouts have more, though none has more than 171,072. The
   longest freeze that it has seen is about a quarter of a second, as the page loads.
 - **Phones and themes:** that nothing is cut off from 320 pixels up, that a tap may slip, that no
   ladybug hides a leaf, and that stars and pinches can be told apart without color. No test turns on

@@ -7,7 +7,7 @@ import { withTab } from "./lib/chromium.mjs"
 // The ticket's case 8, which has no par, and some 99,000 positions.
 const wide = "/#puzzle=BQwOCA0DAAQCAAADAAADAAAAAgIAAgEABAACAAAAAQAAAAAEAQABAwABAwAEAAQ.V2lkZQ.e99db4ea"
 
-// The longest searches that hill climbing found: 114,000 positions with no par, and 72,000 for one.
+// Two long searches that hill climbing found: 114,000 positions with no par, and 72,000 for one.
 const widest = "/#puzzle=BRALDRMCAAMBAAQCAAQAAAAAAQEAAQMAAAAAAAADAAEAAgADAAQAAgQAAAQDAgA.Qmln.9c4788fc"
 const deep = "/#puzzle=BQoSCRMCAAADAwQCAAEABAMAAwACAAMBAAECAAEAAQAABAAAAAAAAAQAAgQAAAA.Qmln.4823a3bf"
 
