@@ -29,7 +29,8 @@ You can also make your own, and send it to a friend.
 - **Tabs can save at once.** What one saves never takes away a puzzle, a move or a best score that
   another saved for a different puzzle. If two change the very same game, or the workshop's draft, at
   the same moment, either change may stand, and both tabs then show it. The same goes for one puzzle's
-  best score, or its place in "My puzzles".
+  best score, or its place in "My puzzles". Two puzzles that are added at once are listed in the same
+  order in every tab.
 
 It's written in Stet, whose pages are experimental. It has been tried only in Chromium. The shortcuts
 need a Latin keyboard layout.
@@ -74,14 +75,13 @@ F7 and B7 are the front and back of the seventh.
 - **The verdict** is "Add a ladybug", "Already gathered", "Can't be gathered" or "Par N". It's always
   of the strip as it's shown.
 - **The workshop's Undo** takes back every change, one at a time, and a run of typing in the name is
-  one change, which ends however the field is left. The draft outlasts closing and reloading, and tabs share it. Its Undo is forgotten at a
-  reload, or when another tab changes the draft.
+  one change, which ends however the field is left. The draft outlasts closing and reloading, and tabs
+  share it. Its Undo is forgotten at a reload, or when another tab changes the draft.
 - **A name** is trimmed, and is "My puzzle" if that leaves nothing. It has at most 40 characters,
   counted as Unicode code points, and a longer one has to be shortened before the puzzle is played.
   The workshop says so whenever it's too long, beside any reason for refusing a leaf.
 - **"Play it"** needs a par. It adds the puzzle to "My puzzles", newest first, and opens it as the one
-  last played. Two that are added at the same moment are in the same order in every tab.
-  There it works as the twelve do. After a win, "Next puzzle" goes to the first unsolved
+  last played. There it works as the twelve do. After a win, "Next puzzle" goes to the first unsolved
   of the twelve, and "That's every puzzle solved" counts only those.
 - **A puzzle is its paper, ladybugs and leaves,** idle ones included. One that's already listed keeps
   its name and its place. None shares a game or a score with another layout, or with the twelve, even
@@ -187,7 +187,7 @@ This is how far the tests go:
 | In site/src | What it has |
 |-|-|
 | rules/ | Plain types and functions, with most of the claims. Start with strip, pat, hexagon and ladybugs, and for homemade puzzles, layout. |
-| play.stet, motion.stet, ledgers.stet, saves.stet, scores.stet, commands.stet, presses.stet, draft.stet, homemade.stet, links.stet | The page's state, and what changes it. The claims about saving are in app.stet, scores.stet and rules/best.stet. |
+| play.stet, motion.stet, ledgers.stet, saves.stet, scores.stet, commands.stet, presses.stet, draft.stet, homemade.stet, links.stet | The page's state, and what changes it. The claims about saving are in app.stet, ledgers.stet, scores.stet and rules/best.stet. |
 | views/ | The drawing, with a style sheet beside each file. |
 
 Each puzzle's game, best score and entry in "My puzzles" has a storage key of its own, which starts with
