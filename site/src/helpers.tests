@@ -1,4 +1,4 @@
-import test_tabs { BrowserTab, css, wait }
+import test_tabs { BrowserTab, css, open_blank_tab, wait }
 import ./rules/game { Game }
 import ./rules/helpers { Placing }
 import ./rules/hexagon { Pinch }
@@ -8,6 +8,16 @@ import ./rules/plane { Outline, Point, polar }
 import ./rules/puzzles { Puzzle, puzzles }
 import ./rules/recipe { Name, Recipe }
 import ./rules/strip { Face, Panel, Tip }
+
+// Opens the page with reduced motion, in a browser that holds these keys and texts.
+pub fn open_without_motion(saved: [(Text, Text?)] = []) -> BrowserTab {
+  tab = open_blank_tab()
+  tab.set_reduced_motion(true)
+  tab.set_frame_rate(2)
+  for (key, text) in saved { tab.store(:local, key, text) }
+  tab.visit("/")
+  tab
+}
 
 // Presses a button for each letter: A pinches up, V pinches down and T turns the paper over.
 pub fn play_out(tab: BrowserTab, letters: Str) {
@@ -127,6 +137,11 @@ pub fn coincide(one: Outline, another: Outline) -> Bool {
 }
 
 pub fn link_to(layout: Layout, name: Name) -> Text { "/#{Recipe { layout, name }.fragment()}" }
+
+// "One" and "Two" are homemade copies of the first two puzzles. These links have to go on opening.
+pub const code_of_one = "AAQJCAAAAgAAAAAAAAAAAAADAAAAAAA"
+pub const link_to_one = "/#puzzle=AAQJCAAAAgAAAAAAAAAAAAADAAAAAAA.T25l.15fa911c"
+pub const link_to_two = "/#puzzle=AAEICQAAAAEAAAEAAAAAAAACAAAAAAA.VHdv.b17748eb"
 
 // The layout of the ticket's case 3, which is puzzle 12 without Skye's leaf on F17.
 pub fn thinned_garden() -> Layout {

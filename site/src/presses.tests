@@ -1,6 +1,7 @@
 import test_tabs { BoundingBox, BrowserTab, css, open_blank_tab, wait }
 import ./helpers {
-  everything_saved, link_to, my_puzzles, panels_with, put_ladybug, standing, tap_leaves, text_of,
+  everything_saved, judgment, link_to, my_puzzles, panels_with, put_ladybug, standing, tap_leaves,
+  text_of,
 }
 import ./rules/plane { Point }
 import ./rules/puzzles { puzzles }
@@ -96,6 +97,20 @@ test "both halves of a double click count on a button or a corner that stays put
   }
 }
 
+test "a quick click on a corner counts if it's far from the click that closed a dialog" {
+  set_time_limit(120s)
+  tab = open_screen(:mouse, 1280, 900)
+  tab.set_reduced_motion(true)
+  tab.click("Puzzle 1")
+  tab.click("How to play")
+  wait(1s)
+  press(tab, :mouse, "Close", middle_of(tab, "Close"))
+  wait(120ms)
+  corner = css("[data-corner='4']")
+  press(tab, :mouse, corner, middle_of(tab, corner))
+  expect text_of(tab, "#moves") == "1"
+}
+
 // All that can be pressed now to change the game, or leave it.
 fn controls_in(tab: BrowserTab) -> List<Text> {
   controls = [0, 1, 2, 3, 4, 5].map(corner => css("[data-corner='{corner}']"))
@@ -189,4 +204,26 @@ test "a double tap in the workshop puts nothing on the panel that its first half
   wait(120ms)
   press(tab, :finger, "F6", spot)
   expect panels_with(tab, ":has(.leaf)") == ""
+}
+
+test "both halves of a double click or tap count on a panel of the workshop that stays put" {
+  set_time_limit(120s)
+  (hand, width, height) = each((Hand.mouse, 1280, 900), (Hand.finger, 375, 667))
+  tab = open_screen(hand, width, height)
+  tab.set_reduced_motion(true)
+  tab.click("Make your own")
+  put_ladybug(tab, :plum, 9)
+  tab.click("Put a leaf")
+  tab.focus("F2")
+  wait(2s)
+  spot = middle_of(tab, "F2")
+  for leaves in ["F2", ""] {
+    press(tab, hand, "F2", spot)
+    wait(120ms)
+    expect panels_with(tab, ":has(.leaf)") == leaves
+  }
+
+  tab.click("Undo")
+  expect panels_with(tab, ":has(.leaf.kind-plum)") == "F2" and panels_with(tab, ".idle") == "F2"
+  expect judgment(tab) == "Par 1"
 }

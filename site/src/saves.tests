@@ -1,12 +1,103 @@
 import random
 import test_tabs { BrowserTab, css, open_blank_tab, open_tab, wait }
 import ./helpers {
-  everything_saved, face_in, link_to, my_puzzles, play_out, saved_under, standing, text_of,
+  code_of_one, everything_saved, face_in, link_to, link_to_one, link_to_two, my_puzzles,
+  open_without_motion, play_out, saved_under, standing, text_of,
 }
 import ./rules/puzzles { puzzles }
 import ./rules/recipe { Name }
 
 with test_tabs
+
+// A key and its text, with the code of "One" in place of CODE.
+fn with_code(key: Str, text: Str) -> (Text, Text?) {
+  (key.replace("CODE", code_of_one), text.replace("CODE", code_of_one))
+}
+
+test "a homemade puzzle's game, label and score are saved under just these keys, as these texts" {
+  set_time_limit(120s)
+  tab = open_without_motion()
+  tab.visit(link_to_one)
+  play_out(tab, "AV")
+  tab.click("Play again")
+  expect everything_saved(tab) == [
+    with_code(
+      "games/homemade:CODE",
+      `{"moves":[],"walked":[["daisy","clover"],["rose","daisy"],["clover","rose"]],`
+        + `"set_aside":[{"pinch":"up"},{"pinch":"down"}]}`,
+    ),
+    with_code("homemade/CODE", `{"name":"One","par":2,"place":1}`),
+    with_code("latest", `"homemade:CODE"`),
+    with_code("scores/homemade:CODE", `{"best":{"homemade:CODE":2}}`),
+  ]
+}
+
+const older_list = with_code("homemade", `{"labels":{"CODE":{"name":"Old","par":2}}}`)
+
+test "an earlier version's label and score can be outdone, but their texts are never changed" {
+  set_time_limit(120s)
+  earlier = [older_list, with_code("scores", `{"best":{"homemade:CODE":4}}`)]
+  tab = open_without_motion(earlier)
+  expect my_puzzles(tab) == "Old | ★★☆"
+  tab.click("Remove Old")
+  tab.click("Remove")
+  tab.visit(link_to_one)
+  expect my_puzzles(tab) == "One | ★★☆" and text_of(tab, "#best") == "4"
+  play_out(tab, "AV")
+  tab.reload()
+  expect my_puzzles(tab) == "One | ★★★"
+  for (key, text) in earlier { expect tab.stored(:local, key) == text }
+}
+
+test "a text that can't be read hides an earlier version's label, but not its score" {
+  set_time_limit(120s)
+  damaged = [with_code("scores/First Fold", "[oops"), with_code("homemade/CODE", "[oops")]
+  tab = open_without_motion(
+    [older_list, with_code("scores", `{"best":{"First Fold":4}}`)][..] + damaged
+  )
+  expect text_of(tab, "#title") == "The Other Way Round" and my_puzzles(tab) == ""
+  tab.click("Puzzle 1")
+  expect text_of(tab, "#best") == "4"
+  play_out(tab, "TTTTAV")
+  expect standing(tab) == "First Fold | 6 | 2 | 4"
+  tab.visit(link_to_one)
+  tab.reload()
+  expect my_puzzles(tab) == "One | ☆☆☆"
+  for (key, text) in damaged { expect tab.stored(:local, "{key}.unread") == text }
+}
+
+test "when another tab clears the storage, this one leaves its homemade puzzle and saves nothing" {
+  set_time_limit(120s)
+  tab = open_without_motion()
+  play_out(tab, "AV")
+  tab.visit(link_to_one)
+  play_out(tab, "A")
+  for key in tab.stored_keys(:local) { tab.store(:local, key, none) }
+  expect my_puzzles(tab) == "" and puzzles.any(puzzle => puzzle.title == text_of(tab, "#title"))
+  expect text_of(tab, "#moves, #best") == "0 | –" and everything_saved(tab).is_empty()
+}
+
+test "choosing a homemade puzzle ends a hint, but only playing it makes it the one last played" {
+  set_time_limit(120s)
+  tab = open_without_motion()
+  tab.visit(link_to_one)
+  play_out(tab, "TT")
+  tab.click("Restart")
+  tab.visit(link_to_two)
+  play_out(tab, "A")
+  tab.click("Hint")
+  expect tab.count(css(".hinted")) == 1
+  tab.click("One")
+  expect tab.count(css(".hinted")) == 0
+  expect text_of(tab, "#status") == "Back at the start. Undo will bring back 2 moves."
+  tab.reload()
+  expect text_of(tab, "#title, #moves") == "Two | 1"
+  tab.click("One")
+  tab.click("Undo")
+  tab.reload()
+  expect text_of(tab, "#title, #moves") == "One | 2"
+  expect text_of(tab, "#my-puzzles .name") == "Two | One"
+}
 
 // The second move is one that the layers refuse.
 test "a game that was saved before is read back, by the rules" {
@@ -87,10 +178,8 @@ test "a game that can't be read starts over by itself, and its text is set aside
 }
 
 // These are the texts that the last version to use one slot for each kind of save really wrote.
-const code = "AAQJCAAAAgAAAAAAAAAAAAADAAAAAAA"
-
 const older_saves: List<(Text, Text?)> = [
-  ("homemade", `{"labels":{"` + code + `":{"name":"One","par":2}}}`),
+  ("homemade", `{"labels":{"` + code_of_one + `":{"name":"One","par":2}}}`),
   ("draft", `{"code":"AAAAAAAAAAAAAAAAAAAAAAAAAAAAAAA","name":"later"}`),
   ("scores", `{"best":{"First Fold":2}}`),
   (
@@ -101,11 +190,11 @@ const older_saves: List<(Text, Text?)> = [
       + `"walked":[["daisy","clover"],["rose","daisy"],["clover","rose"],["marigold","clover"]],`
       + `"set_aside":[{"pinch":"up"},{"pinch":"down"},{"pinch":"down"}]},`
       + `"homemade:`
-      + code
+      + code_of_one
       + `":{"moves":[{"pinch":"up"}],`
       + `"walked":[["daisy","clover"],["rose","daisy"]],"set_aside":[]}},`
       + `"latest":"homemade:`
-      + code
+      + code_of_one
       + `"}`,
   ),
 ]

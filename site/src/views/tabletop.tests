@@ -1,5 +1,5 @@
 import test_tabs { BrowserTab, css, open_blank_tab, open_tab, wait }
-import ../helpers { face_in, play_out, text_of }
+import ../helpers { face_in, open_without_motion, play_out, text_of }
 import ../rules/plane { polar }
 
 with test_tabs
@@ -73,6 +73,23 @@ test "a move by keyboard in the middle of a drag ends the drag" {
   point(tab, 0.6, 0.0)
   release(tab)
   expect face_in(tab, "#top") == :rose and text_of(tab, "#moves") == "1"
+}
+
+test "an Undo or a Restart in the middle of a drag ends the drag" {
+  set_time_limit(120s)
+  (key, moves, status) = each(
+    ("z", "1", "Back one move. Rose is on top."),
+    ("shift+r", "0", "Back at the start. Undo will bring back 2 moves."),
+  )
+  tab = open_without_motion()
+  tab.click("Puzzle 6")
+  play_out(tab, "AV")
+  drag_along(tab, [(-0.4, 0.0), (0.4, 0.0)])
+  expect tab.count(css(".tabletop.moving")) == 1
+  tab.press(key)
+  point(tab, 0.8, 0.0)
+  release(tab)
+  expect text_of(tab, "#moves") == moves and text_of(tab, "#status") == status
 }
 
 test "a second finger is ignored, and a canceled touch springs back" {
