@@ -6,12 +6,10 @@ import widgets/toasts
 import ./commands
 import ./draft
 import ./homemade
-import ./ledgers
 import ./links
 import ./play
 import ./presses
 import ./saves
-import ./scores
 import ./views/brief { Brief }
 import ./views/face_map { FaceMap }
 import ./views/help { Help }
@@ -23,33 +21,24 @@ import ./views/stage { Stage }
 import ./views/unrolled { Unrolled }
 import ./views/workshop { Workshop }
 
-// No handler can save anything, other than through these.
+// Claims about the whole page have to be in this file. saves.stet says how these fit together.
+// Nothing is saved but by these functions.
 claim never uses Storage.set except [
-  saves.save,
+  saves.save_game,
   saves.make_latest,
-  scores.record,
+  saves.save_score,
   homemade.add,
   homemade.remove,
   draft.save,
 ]
 
-// Even they can't forge a score with a ledger or a slot of their own, a plain write or the
-// browser's own API. That leaves `set_if_unchanged`, which is how a slot saves, so only the tests
-// watch that.
-claim before ledgers.ledger(book) { book != :scores or scores.none_yet called }
-claim before storage.slot(key) { not key.starts_with("scores") or scores.none_yet called }
-claim before Storage.set(_, key, _) { key != "scores" }
-
-// A slot sets texts aside under keys that have these endings, which no puzzle's key has.
-claim before Storage.set(_, key, _) {
-  if key.starts_with("scores/")
-      and not key.ends_with(".unread")
-      and not key.ends_with(".replaced") {
-    any ledgers.storage_key(book, _) returned made { book == :scores and made == key }
-  }
-}
-
+// `Storage.set` has other forms, such as the browser's own API, which the claims below wouldn't
+// see. This rules out all but the one that a slot uses, and the next leaves that to two functions.
 claim never uses Storage.set except [Storage.set, Storage.set_if_unchanged]
+claim never uses Storage.set_if_unchanged except [saves.make_latest, draft.save]
+
+claim before Storage.set(_, key, text) { saves.forges_no_score(key, text) }
+claim before storage.slot(key) { saves.may_be_slot(key) }
 
 // A puzzle only leaves the list when the player has said yes.
 claim before homemade.remove(_) { dialog.confirm returned true }

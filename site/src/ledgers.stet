@@ -1,28 +1,19 @@
-// Saves that have an entry for each puzzle. A browser has no lock on its storage, so a tab that
-// saved them all as one text could erase what another had just saved. Here each entry has a storage
-// key of its own, and a tab writes only those that it has changed.
-import json { Json }
+// How the entries of saves.stet get to and from the browser. It has no lock on its storage, so a
+// tab that saved them all as one text could erase what another had just saved. Here each entry has
+// a storage key of its own, and a tab writes only those that it has changed.
 import storage
-import widgets/toasts
+import ./saves { Entry, is_readable }
 
 pub type Book = games | scores | homemade
 
-// The entries that there was no room for. Each is tried again at its book's next save.
-var unsaved = Set<(Book, Text)>()
-
-task warn {
-  run while not @unsaved.is_empty()
-
-  warning = "Your changes couldn't be saved on this device."
-  _ = await toasts.show_with_button(warning, "OK", kind: :error, duration: 0s)
-}
-
-// An entry that can't be read is taken for `blank`.
-pub helper ledger<T: Json + Copy + Owned>(book: Book, blank: T, on.outside_change) {
+pub helper ledger(book: Book, on.outside_change) {
   // What the browser held when this tab last looked.
-  var texts = texts_in(book)
+  var stored = texts_in(book)
 
-  pub var entries = Map.of(@texts.keys(), key => (key, json.try_decode<T>(@texts[key]) else blank))
+  // The entries that there was no room for.
+  var unsaved = Map<Text, Entry>()
+
+  pub live is_behind = not @unsaved.is_empty()
 
   live other_tabs = storage.watch(storage_key(book, ""), on.outside_change: hear_other_tabs())
 
@@ -31,39 +22,44 @@ pub helper ledger<T: Json + Copy + Owned>(book: Book, blank: T, on.outside_chang
     on.outside_change()
   }
 
-  // Takes up what other tabs have saved, even if this one hasn't been told of it yet.
+  pub fn keys() -> List<Text> {
+    @stored.keys() + @unsaved.keys().filter(key => not @stored.has(key))
+  }
+
+  pub fn text_of(key: Str) -> Text? { @unsaved.get(key)?.text() else @stored.get(key) }
+
+  // Takes up what other tabs have saved, even if this one hasn't been told of it yet. Each save
+  // begins with this, so that an entry that was waiting for room never replaces their newer one.
   pub fn read_again() {
-    before = replace(edit @texts, texts_in(book))
-    for key in before.keys() + @texts.keys() {
-      if @texts.get(key) == before.get(key) { continue }
-      _ = @unsaved.swap_remove((book, key))
-      match @texts.get(key) {
-        some(text) => @entries[key] = json.try_decode<T>(text) else blank
-        none => _ = @entries.swap_remove(key)
-      }
-    }
+    now = texts_in(book)
+    if now == @stored { return }
+    before = replace(edit @stored, now)
+    @unsaved.retain((key, _) => now.get(key) == before.get(key))
   }
 
-  pub fn set(key: Str, entry: T) {
-    read_again()
-    @entries[key] = entry
-    @unsaved.add((book, key))
-    for (owner, waiting) in @unsaved.keys() {
-      if owner == book { save(waiting) }
-    }
+  pub fn set(entry: Entry) {
+    @unsaved[entry.address().1] = entry
+    catch_up()
   }
 
-  fn save(key: Str) {
-    // As a slot does, this sets aside a text that it couldn't read before it replaces it.
-    if @texts.get(key) is some(earlier) and json.try_decode<T>(earlier) is none {
-      _ = Storage.set(:local, storage_key(book, "{key}.unread"), earlier)
+  // Saves every entry that's waiting, as far as there's room.
+  pub fn catch_up() {
+    for key, entry in copy @unsaved {
+      @stored[key] = save(entry, @stored.get(key)) else continue
+      _ = @unsaved.swap_remove(key)
     }
-
-    text = json.encode(@entries[key])
-    if not Storage.set(:local, storage_key(book, key), text) { return }
-    @texts[key] = text
-    _ = @unsaved.swap_remove((book, key))
   }
+}
+
+// Returns the text that it stored in place of `earlier`, or none if there was no room.
+fn save(entry: Entry, earlier: Str?) -> Text? {
+  (book, key) = entry.address()
+  if earlier is some(replaced) and not is_readable(book, replaced) {
+    _ = Storage.set(:local, storage_key(book, "{key}.unread"), replaced)
+  }
+
+  text = entry.text()
+  if Storage.set(:local, storage_key(book, key), text) { text } else { none }
 }
 
 fn texts_in(book: Book) -> Map<Text, Text> {
@@ -71,17 +67,13 @@ fn texts_in(book: Book) -> Map<Text, Text> {
   prefix = storage_key(book, "")
   for stored in Storage.keys(:local) {
     key = stored.strip_prefix(prefix) else continue
-    texts[key] = Storage.get(:local, stored) else continue
+    if not key.ends_with(".unread") { texts[key] = Storage.get(:local, stored) else continue }
   }
 
   texts
 }
 
-// Only this file can call this, which is how a claim in app.stet tells a ledger's writes from
-// others.
 fn storage_key(book: Book, key: Str) -> Text {
-  claim result != "scores" and result.starts_with("scores/") == (book == :scores)
-
   match book {
     :games => "games/{key}"
     :scores => "scores/{key}"

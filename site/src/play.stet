@@ -26,7 +26,7 @@ fn greeting(opened: Game) -> Text {
 fn first_games() -> List<Game> {
   var playable = copy puzzles
   if saves.latest() is some(key) and homemade.find(key) is some(latest) { playable.push(latest) }
-  playable.map(puzzle => saves.load(puzzle))
+  playable.map(puzzle => saves.load_game(puzzle))
 }
 
 // The puzzle that was last played, unless it was won.
@@ -110,9 +110,9 @@ pub fn go_to(face: Face) {
 
 // Saves and announces the moves that have just been made, and scores a win.
 fn keep_moves(news: Str) {
-  saves.save(@game)
+  saves.save_game(@game)
   announce(news)
-  if @game.is_won() { scores.record(@game) }
+  if @game.is_won() { saves.save_score(@game) }
 }
 
 pub fn undo() {
@@ -123,14 +123,14 @@ fn undo_move() {
   turn = copy @game.turns.last() else return
   finished = Motion { from: turn.from, to: @game.position, move: turn.move, progress: 1.0 }
   @games[@puzzle_index].undo()
-  saves.save(@game)
+  saves.save_game(@game)
   announce("Back one move. {@top_face.title} is on top.")
   motion.glide(finished, 0.0)
 }
 
 fn undo_restart() {
   @games[@puzzle_index].undo()
-  saves.save(@game)
+  saves.save_game(@game)
   announce(
     "Brought back {@game.move_count().with_noun("move", "moves")}. {@top_face.title} is on top."
   )
@@ -140,7 +140,7 @@ fn undo_restart() {
 pub fn restart() {
   if @game.move_count() == 0 { return }
   @games[@puzzle_index].restart()
-  saves.save(@game)
+  saves.save_game(@game)
   open_puzzle(@puzzle_index)
 }
 
@@ -154,7 +154,7 @@ pub fn open_puzzle(index: Int) {
 pub fn open_homemade(recipe: Recipe) -> Bool {
   puzzle = Puzzle.homemade(recipe) else return false
   @games.truncate(puzzles.size)
-  @games.push(saves.load(puzzle))
+  @games.push(saves.load_game(puzzle))
   open_puzzle(puzzles.size)
   true
 }
@@ -184,7 +184,7 @@ pub fn follow_list() {
 // own.
 pub fn load_games() {
   before = copy @game
-  @games = @games.map(it => saves.load(it.puzzle))
+  @games = @games.map(it => saves.load_game(it.puzzle))
   if @game != before { open_puzzle(@puzzle_index) }
 }
 

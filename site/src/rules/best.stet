@@ -1,30 +1,32 @@
-// The fewest moves in which each puzzle has been solved.
+// The fewest moves in which a puzzle has been solved.
 import json { Json }
 import ./game { Game }
 
-// Scores go by their puzzles' keys. Other files can't write `best`, so wherever they get a Scores,
-// the only way to put a score in it is with a game that's won.
-pub type Scores { pub readonly best: Map<Text, Int> = Map() }
+// A score that can be saved. It holds the game that earned it, so there's none without a win.
+pub type Score { pub readonly game: Game }
+  claim @game.is_won()
+
+// This game's score, or none if the best so far is as good.
+pub fn Score.beating(best: Int?, game: Game) -> Score? {
+  proved require game.is_won()
+  claim (result is none) == (best is some(moves) and moves <= game.turns.size)
+  claim if result is some(score) { score.game == game }
+
+  if best is some(moves) and moves <= game.move_count() { none } else { Score { game } }
+}
+
+// How scores are spelled in a save, by their puzzles' keys. Earlier versions had them all in one
+// text, and a single score is still spelled that way.
+pub data Scores { best: Map<Text, Int> = Map() }
 pub Scores is Json { is_saved = true }
 
-pub fn Scores.new() -> Scores {
-  claim result.best.is_empty()
+pub fn Score.text(self) -> Text {
+  claim moves_in(result, @game.puzzle.key()) == @game.turns.size
 
-  Scores {}
+  var scores = Scores {}
+  scores.best[@game.puzzle.key()] = @game.move_count()
+  json.encode(scores)
 }
 
-pub fn Scores.add(edit self, game: Game) {
-  proved require game.is_won()
-
-  // Each score is as it was, or else it's this game's count of moves, under its puzzle's key.
-  claim every name, score in @best {
-    (old @best).get(name) == score or (name == game.puzzle.key() and score == game.turns.size)
-  }
-
-  // No score is lost or gets worse, and this puzzle's is at least as good as this game.
-  claim every name, score in old @best { @best.get(name) is some(now) and now <= score }
-  claim @best.get(game.puzzle.key()) is some(now) and now <= game.turns.size
-
-  (key, moves) = (game.puzzle.key(), game.move_count())
-  @best[key] = min(moves, @best.get(key) else moves)
-}
+// The score that a saved text gives the puzzle that has this key.
+pub fn moves_in(text: Str, key: Str) -> Int? { json.try_decode<Scores>(text)?.best.get(key) }

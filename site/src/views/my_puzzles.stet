@@ -8,7 +8,7 @@ import ../rules/game { stars }
 import ../rules/puzzles { key_for }
 import ../rules/recipe { Recipe }
 import ../rules/shelf { Listing }
-import ../scores
+import ../saves
 import ./copy_link { CopyLink }
 import ./picker { Stars }
 
@@ -41,7 +41,7 @@ action ask_to_remove(recipe: Recipe) {
 
 view Row(listing: Listing) {
   live key = key_for(listing.recipe.layout)
-  live earned = scores.best_under(@key).map(moves => stars(moves, listing.par)) else 0
+  live earned = saves.best_score(@key).map(moves => stars(moves, listing.par)) else 0
 
   fn open() {
     if play.open_homemade(listing.recipe) {
