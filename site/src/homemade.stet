@@ -1,5 +1,5 @@
 // The list of homemade puzzles.
-import ./play
+import ./games
 import ./rules/layout { Layout }
 import ./rules/puzzles { Puzzle, key_for }
 import ./rules/recipe { Recipe }
@@ -25,5 +25,5 @@ pub fn add(puzzle: Puzzle) {
 // Its game and its best score stay saved, for when it's added again.
 pub fn remove(layout: Layout) {
   saves.change_shelf(layout, it => it.remove(layout))
-  play.follow_list()
+  games.follow_list()
 }

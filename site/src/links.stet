@@ -2,7 +2,7 @@
 import browser
 import router
 import widgets/toasts
-import ./play
+import ./games
 import ./rules/recipe { Recipe }
 
 pub fn address_of(recipe: Recipe) -> Text {
@@ -21,7 +21,7 @@ pub fn follow() -> Bool {
     return false
   }
 
-  is_open = play.add_homemade(recipe)
+  is_open = games.add_homemade(recipe)
   if not is_open {
     refuse("That link’s puzzle has no par, so it can’t be played.")
   }

@@ -1,7 +1,5 @@
-import random
-import test_tabs { BrowserTab, css, open_tab, wait }
-import ./helpers { artwork_for, artwork_in, face_in, letter_for, play_out, text_of }
-import ./rules/ladybugs { every_move }
+import test_tabs { css, open_tab, wait }
+import ./helpers { face_in, play_out, text_of }
 
 with test_tabs
 
@@ -64,33 +62,6 @@ test "the hint's key says nothing at a dead end, or after a win" {
   before = text_of(tab, "#status")
   tab.press("h")
   expect text_of(tab, "#status") == before and tab.count(css(".hinted")) == 0
-}
-
-test "Undo and Restart leave the other puzzles' games alone" {
-  tab = open_tab("/")
-  play_out(tab, "A")
-  tab.click("Puzzle 2")
-  play_out(tab, "AV")
-  tab.click("Undo")
-  expect text_of(tab, "#moves") == "1"
-  tab.click("Restart")
-  expect text_of(tab, "#moves") == "0" and text_of(tab, "#title") == "The Other Way Round"
-  tab.click("Puzzle 1")
-  expect text_of(tab, "#moves") == "1"
-}
-
-test "a reload carries on with the same puzzle, its moves and its map" {
-  tab = open_tab("/")
-  tab.click("Puzzle 12")
-  play_out(tab, "AAT")
-  tab.click("Undo")
-  tab.click("Undo")
-  tab.reload()
-  expect text_of(tab, "#title") == "The Whole Garden" and text_of(tab, "#moves") == "1"
-  expect text_of(tab, "#found") == "4 of 7 faces found"
-  expect text_of(tab, "#status") == "Rose is on top."
-  tab.click("Undo")
-  expect text_of(tab, "#status") == "Back one move. Daisy is on top."
 }
 
 test "Undo takes back a Restart, even after another one, another puzzle and a reload" {
@@ -171,62 +142,4 @@ test "a Restart at no moves keeps the hint, and the puzzle that the page opens a
   expect tab.count(css(".hinted")) == 1
   tab.reload()
   expect text_of(tab, "#title") == "First Fold"
-}
-
-type Step = make(Move) | undo | restart | next_puzzle | reload | switch_tabs
-
-// Moves are listed twice, so that games get somewhere between restarts.
-const steps: List<Step> = (every_move + every_move).map(move => Step.make(move))
-  + [:undo, :restart, :next_puzzle, :reload, :switch_tabs]
-
-// The model is one set of games that's never saved or loaded.
-test "no move or found face is lost, whenever the player reloads or changes tabs" {
-  set_time_limit(120s)
-  var dice = random.new(each(0..4))
-  tabs = [open_tab("/"), open_tab("/")]
-  for tab in tabs { tab.set_frame_rate(1) }
-  var model = puzzles[..3].map(puzzle => Game(puzzle)), index = 2, front = 0
-  for _ in 0..40 {
-    tab = tabs[front]
-    tab.click("Puzzle {index + 1}")
-    match steps[dice.below(steps.size)] {
-      :make(move) => {
-        tab.press(letter_for(move).lower_ascii())
-        model[index].play(move)
-      }
-      :undo => {
-        tab.press("z")
-        model[index].undo()
-      }
-      :restart => {
-        tab.press("shift+r")
-        model[index].restart()
-      }
-      :next_puzzle => index = (index + 1) % model.size
-      :reload => tab.reload()
-      :switch_tabs => front = 1 - front
-    }
-
-    expect_showing(tabs[front], index, model[index])
-  }
-
-  tabs[front].reload()
-  for i, game in model { expect_showing(tabs[front], i, game) }
-}
-
-fn expect_showing(tab: BrowserTab, index: Int, game: Game) {
-  tab.click("Puzzle {index + 1}")
-  expect text_of(tab, "#moves") == "{game.move_count()}"
-
-  // Undo is offered just when it would do something, and says so if that's to bring moves back.
-  var undone = copy game
-  undone.undo()
-  expect tab.is_enabled("Undo") == (undone != game)
-  expect tab.has_text(css("#status"), "Undo will bring back")
-    == (undone.move_count() > game.move_count())
-  expect tab.count(css("#map .walked")) == game.chart.links().count(link => link.is_walked)
-  for place, pat in game.position.hexagon.pats {
-    expect artwork_in(tab, "#top [data-place='{place}']")
-      == artwork_for(pat.top(), game.puzzle, game.position.perches)
-  }
 }

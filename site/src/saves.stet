@@ -23,8 +23,8 @@
 import json { Json }
 import storage
 import widgets/toasts
+import ./games
 import ./ledgers { Book, ledger }
-import ./play
 import ./rules/best { Score, Scores, moves_in }
 import ./rules/game { Game, Progress }
 import ./rules/layout { Layout }
@@ -78,9 +78,9 @@ pub table is_readable(book: Book, text: Str) -> Bool {
   :homemade | _ => json.try_decode<Label?>(text) is not none
 }
 
-live games = ledger(:games, on.outside_change: play.load_games())
-live scores = ledger(:scores)
-live labels = ledger(:homemade, on.outside_change: play.follow_list())
+live game_ledger = ledger(:games, on.outside_change: games.follow_saves())
+live score_ledger = ledger(:scores)
+live label_ledger = ledger(:homemade, on.outside_change: games.follow_list())
 
 // When there's no room to save this, there's none for the entries either, and `warn` says so.
 live last_played = storage.slot<Text?>("latest", none, shows_notice: false)
@@ -88,19 +88,19 @@ live last_played = storage.slot<Text?>("latest", none, shows_notice: false)
 data Saves { games: Map<Text, Progress> = Map(), latest: Text? = none }
 Saves is Json
 
-live older_games = storage.slot("games", Saves {}, on.outside_change: play.load_games())
+live older_games = storage.slot("games", Saves {}, on.outside_change: games.follow_saves())
 live older_scores = storage.slot("scores", no_scores())
-live older_shelf = storage.slot("homemade", Shelf(), on.outside_change: play.follow_list())
+live older_shelf = storage.slot("homemade", Shelf(), on.outside_change: games.follow_list())
 
 task warn {
-  run while @games.is_behind or @scores.is_behind or @labels.is_behind
+  run while @game_ledger.is_behind or @score_ledger.is_behind or @label_ledger.is_behind
 
   warning = "Your changes couldn't be saved on this device."
   _ = await toasts.show_with_button(warning, "OK", kind: :error, duration: 0s)
 }
 
 pub fn load_game(puzzle: Puzzle) -> Game {
-  progress = match @games.text_of(puzzle.key()) {
+  progress = match @game_ledger.text_of(puzzle.key()) {
     some(text) => json.try_decode<Progress>(text)
     none => @older_games.value.games.get(puzzle.key())
   }
@@ -109,8 +109,8 @@ pub fn load_game(puzzle: Puzzle) -> Game {
 }
 
 pub fn save_game(game: Game) {
-  @games.read_again()
-  @games.set(:game(game.puzzle.key(), game.progress()))
+  @game_ledger.read_again()
+  @game_ledger.set(:game(game.puzzle.key(), game.progress()))
   make_latest(game.puzzle)
 }
 
@@ -122,28 +122,30 @@ pub fn best_score(key: Str) -> Int? {
   [newer_score(key), @older_scores.value.best.get(key)].filter_map(it => it).min()
 }
 
-fn newer_score(key: Str) -> Int? { moves_in(try @scores.text_of(key), key) }
+fn newer_score(key: Str) -> Int? { moves_in(try @score_ledger.text_of(key), key) }
 
 pub fn save_score(game: Game) {
   proved require game.is_won()
 
-  @scores.read_again()
+  @score_ledger.read_again()
   match Score.beating(newer_score(game.puzzle.key()), game) {
-    some(score) => @scores.set(:score(score))
-    none => @scores.catch_up()
+    some(score) => @score_ledger.set(:score(score))
+    none => @score_ledger.catch_up()
   }
 }
 
 pub live shelf =
-  @older_shelf.value.relabeled(Map.of(@labels.keys(), code => (code, label_of(code))))
+  @older_shelf.value.relabeled(Map.of(@label_ledger.keys(), code => (code, label_of(code))))
 
-fn label_of(code: Str) -> Label? { json.try_decode<Label?>(try @labels.text_of(code)) else none }
+fn label_of(code: Str) -> Label? {
+  json.try_decode<Label?>(try @label_ledger.text_of(code)) else none
+}
 
 // Saves what a change to the newest shelf does to this layout's label.
 pub fn change_shelf(layout: Layout, make_change: fn(edit Shelf)) {
-  @labels.read_again()
+  @label_ledger.read_again()
   var next = copy @shelf
   make_change(edit next)
   label = next.label_of(layout)
-  if label != @shelf.label_of(layout) { @labels.set(:label(layout.code(), label)) }
+  if label != @shelf.label_of(layout) { @label_ledger.set(:label(layout.code(), label)) }
 }

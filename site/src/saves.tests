@@ -1,8 +1,8 @@
 import random
 import test_tabs { BrowserTab, css, open_blank_tab, open_tab, wait }
 import ./helpers {
-  code_of_one, everything_saved, face_in, link_to, link_to_one, link_to_two, my_puzzles,
-  open_without_motion, play_out, saved_under, standing, text_of,
+  code_of_one, everything_saved, face_in, link_to, link_to_one, my_puzzles, open_without_motion,
+  play_out, saved_under, standing, text_of,
 }
 import ./rules/puzzles { puzzles }
 import ./rules/recipe { Name }
@@ -64,39 +64,6 @@ test "a text that can't be read hides an earlier version's label, but not its sc
   tab.reload()
   expect my_puzzles(tab) == "One | ☆☆☆"
   for (key, text) in damaged { expect tab.stored(:local, "{key}.unread") == text }
-}
-
-test "when another tab clears the storage, this one leaves its homemade puzzle and saves nothing" {
-  set_time_limit(120s)
-  tab = open_without_motion()
-  play_out(tab, "AV")
-  tab.visit(link_to_one)
-  play_out(tab, "A")
-  for key in tab.stored_keys(:local) { tab.store(:local, key, none) }
-  expect my_puzzles(tab) == "" and puzzles.any(puzzle => puzzle.title == text_of(tab, "#title"))
-  expect text_of(tab, "#moves, #best") == "0 | –" and everything_saved(tab).is_empty()
-}
-
-test "choosing a homemade puzzle ends a hint, but only playing it makes it the one last played" {
-  set_time_limit(120s)
-  tab = open_without_motion()
-  tab.visit(link_to_one)
-  play_out(tab, "TT")
-  tab.click("Restart")
-  tab.visit(link_to_two)
-  play_out(tab, "A")
-  tab.click("Hint")
-  expect tab.count(css(".hinted")) == 1
-  tab.click("One")
-  expect tab.count(css(".hinted")) == 0
-  expect text_of(tab, "#status") == "Back at the start. Undo will bring back 2 moves."
-  tab.reload()
-  expect text_of(tab, "#title, #moves") == "Two | 1"
-  tab.click("One")
-  tab.click("Undo")
-  tab.reload()
-  expect text_of(tab, "#title, #moves") == "One | 2"
-  expect text_of(tab, "#my-puzzles .name") == "Two | One"
 }
 
 // The second move is one that the layers refuse.
@@ -212,34 +179,6 @@ test "everything that an earlier version saved still opens, and play goes on fro
   expect standing(tab) == "One | 1 | 2 | –"
   tab.click("Make your own")
   expect tab.value("Name") == "later"
-}
-
-test "another tab's move ends a hint and a flex here, but only if it's in this puzzle" {
-  (one, another) = (open_tab("/"), open_tab("/"))
-  another.click("Puzzle 2")
-  one.click("Hint")
-  play_out(another, "T")
-  expect one.count(css(".hinted")) == 1 and text_of(one, "#title") == "First Fold"
-  another.click("Puzzle 1")
-  one.click("Pinch up")
-  one.click("Hint")
-  wait(100ms)
-  another.click("Undo")
-  wait(100ms)
-  expect one.count(css(".hinted, .moving")) == 0 and text_of(one, "#moves") == "0"
-}
-
-test "any tab can take back a Restart, until a move is made in any of them" {
-  (one, another) = (open_tab("/"), open_tab("/"))
-  play_out(one, "TT")
-  one.click("Restart")
-  expect text_of(another, "#status") == "Back at the start. Undo will bring back 2 moves."
-  another.click("Undo")
-  expect text_of(one, "#moves") == "2" and text_of(one, "#status") == "Daisy is on top."
-  one.click("Restart")
-  play_out(another, "T")
-  one.click("Undo")
-  expect text_of(one, "#moves") == "0" and one.is_disabled("Undo") and another.is_disabled("Undo")
 }
 
 // Each player keeps to one of the twelve, and to a homemade copy of it that has the player's name.

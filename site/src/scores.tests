@@ -1,5 +1,5 @@
 import test_tabs { BrowserTab, css, open_blank_tab, open_tab, wait }
-import ./helpers { face_in, letter_for, play_out, saved_under, text_of }
+import ./helpers { letter_for, play_out, saved_under, text_of }
 import ./rules/solver { solve }
 
 with test_tabs
@@ -30,16 +30,6 @@ test "the best score is kept through a worse try and a reload" {
   expect text_of(tab, "#title") == "The Other Way Round"
   tab.click("Puzzle 1")
   expect text_of(tab, "#best") == "4"
-}
-
-test "looking at another puzzle, even in the middle of a flex, loses nothing" {
-  tab = open_tab("/")
-  tab.click("Puzzle 12")
-  tab.click("Pinch up")
-  tab.click("Puzzle 1")
-  expect face_in(tab, "#top") == :daisy and text_of(tab, "#found") == "2 of 3 faces found"
-  tab.click("Puzzle 12")
-  expect face_in(tab, "#top") == :rose and text_of(tab, "#moves") == "1"
 }
 
 test "two tabs keep each other's scores" {

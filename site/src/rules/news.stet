@@ -60,11 +60,32 @@ fn travelers(before: Game, after: Game) -> List<Ladybug> {
     .map(perch => perch.ladybug)
 }
 
+fn whats_on_top(game: Game) -> Text { "{game.top_face(game.position.hexagon).title} is on top." }
+
+// Says where a game stands, when it has just been opened or restarted.
+pub fn greeting(game: Game) -> Text {
+  if game.move_count() > 0 { return whats_on_top(game) }
+  if game.set_aside is not none { return "Back at the start." }
+  "Tap a glowing corner to pinch, or push it toward the center."
+}
+
+// The offer to take back a Restart stands whatever else is said, such as a hint.
+pub fn with_offer(message: Str, game: Game) -> Text {
+  attempt = game.set_aside else return message
+  "{message} Undo will bring back {attempt.turns.size.with_noun("move", "moves")}."
+}
+
+pub fn move_undone(game: Game) -> Text { "Back one move. {whats_on_top(game)}" }
+
+pub fn restart_undone(game: Game) -> Text {
+  "Brought back {game.move_count().with_noun("move", "moves")}. {whats_on_top(game)}"
+}
+
 // Says what the moves since `before` did.
 pub fn report(before: Game, after: Game) -> Text {
   top = after.top_face(after.position.hexagon)
   var text = if before.chart.has_found(top) {
-    "{top.title} is on top."
+    whats_on_top(after)
   } else {
     "You found {top.title}!"
   }

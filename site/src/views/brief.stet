@@ -1,5 +1,6 @@
 // What this puzzle asks, and how the player is doing.
 import icons { Icon }
+import ../games
 import ../play
 import ../rules/ladybugs { Perch }
 import ../scores
@@ -13,7 +14,7 @@ pub view Brief() {
     <div class="intro">
       <hgroup>
         <p class="note">
-          if @puzzle.recipe is none { "Puzzle {play.puzzle_index + 1}" } else { "Homemade" }
+          if games.open_index is some(index) { "Puzzle {index + 1}" } else { "Homemade" }
           " · {play.game.chart.faces().size} faces"
         </p>
         <h2 id="title">{@puzzle.title}</h2>

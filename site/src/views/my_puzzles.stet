@@ -2,6 +2,7 @@
 import icons { Icon }
 import widgets/dialog
 import widgets/toasts
+import ../games
 import ../homemade
 import ../play
 import ../rules/game { stars }
@@ -44,7 +45,7 @@ view Row(listing: Listing) {
   live earned = saves.best_score(@key).map(moves => stars(moves, listing.par)) else 0
 
   fn open() {
-    if play.open_homemade(listing.recipe) {
+    if games.open_homemade(listing.recipe) {
       Window.scroll_into_view("stage")
       Window.scroll_into_view("title")
     } else {

@@ -1,5 +1,5 @@
 // The row of puzzles, each with the stars that it has earned.
-import ../play
+import ../games
 import ../rules/game { stars }
 import ../rules/puzzles { puzzles }
 import ../scores
@@ -14,8 +14,8 @@ pub view Picker() {
         title={puzzle.title}
         aria-label="Puzzle {index + 1}"
         aria-describedby="stars-{index + 1}"
-        aria-current={if index == play.puzzle_index { "true" } else { "false" }}
-        on.click={play.open_puzzle(index)}
+        aria-current={if games.open_index == index { "true" } else { "false" }}
+        on.click={games.open_numbered(index)}
       >
         <span class="tile">{index + 1}</span>
         <Stars earned={earned} id="stars-{index + 1}"/>

@@ -1,4 +1,5 @@
 // The big hexagon, which can be pinched and turned with a mouse or a finger.
+import ../hand
 import ../motion
 import ../play
 import ../presses
@@ -28,12 +29,12 @@ pub view Tabletop() {
     class.moving={motion.current is not none}
     on.pointerdown={
       if event.button == 0 and not presses.is_stray(event) {
-        play.take_hold(event.id, point_under(event), slack_for(event))
+        hand.take_hold(event.id, point_under(event), slack_for(event))
       }
     }
-    on.pointermove={play.drag(event.id, point_under(event))}
-    on.pointerup={play.let_go(event.id)}
-    on.pointercancel={play.drop_paper(event.id)}
+    on.pointermove={hand.drag(event.id, point_under(event))}
+    on.pointerup={hand.let_go(event.id)}
+    on.pointercancel={hand.drop_paper(event.id)}
   >
     if play.is_celebrating { <PetalBurst/> }
     <svg

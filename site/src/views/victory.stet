@@ -1,5 +1,6 @@
 // What's shown when the ladybugs are all together.
 import browser
+import ../games
 import ../play
 import ../rules/game { stars }
 import ../rules/puzzles { puzzles }
@@ -10,10 +11,11 @@ import ./picker { Stars }
 pub view Victory() {
   live moves = play.game.move_count()
   live par = play.game.puzzle.par
-  live next = if play.puzzle_index + 1 < puzzles.size {
-    some(play.puzzle_index + 1)
-  } else {
-    scores.first_unsolved()
+
+  // Nothing comes after the last of the twelve, or after a homemade puzzle.
+  live next = match games.open_index {
+    some(index) if index + 1 < puzzles.size => some(index + 1)
+    else => scores.first_unsolved()
   }
 
   // This scrolls no further than it takes to show the stage. The hexagon is the top of that, so on
@@ -34,7 +36,7 @@ pub view Victory() {
         <button
           class="gold"
           on.mount={element.focus(prevent_scroll: true)}
-          on.click={play.open_puzzle(index)}
+          on.click={games.open_numbered(index)}
         >
           "Next puzzle"
         </button>

@@ -2,6 +2,7 @@
 import icons { Icon }
 import widgets/dialog
 import ../draft
+import ../games
 import ../play
 import ../rules/ladybugs { Ladybug, Leaf }
 import ../rules/layout { LeafRefusal, Paper, max_leaves }
@@ -38,7 +39,7 @@ pub view Workshop(on.close) {
 
   fn play_it() {
     recipe = Recipe { layout: draft.layout, name: @name else return }
-    if play.add_homemade(recipe) { on.close() }
+    if games.add_homemade(recipe) { on.close() }
   }
 
   <dialog.Dialog class="workshop" aria-label="Make your own" on.close={on.close()}>
