@@ -1,5 +1,8 @@
 import test_tabs { BrowserTab, css, open_blank_tab, open_tab, wait }
-import ./helpers { face_in, ladybugs_in, leaves_in, link_to, play_out, text_of, thinned_garden }
+import ./helpers {
+  Hand, face_in, ladybugs_in, leaves_in, link_to, open_screen, play_out, store_scores, text_of,
+  thinned_garden,
+}
 
 with test_tabs
 
@@ -145,10 +148,8 @@ fn expect_nothing_cut_off(tab: BrowserTab) {
 // These are the narrowest widths of the three layouts, and some common phones.
 test "nothing is cut off at any width, in play, after a win or in a dialog" {
   set_time_limit(480s)
-  tab = open_blank_tab()
-  if each(false, true) { tab.add_touch_screen() }
+  tab = open_screen(320, 720, hand: each(Hand.all))
   tab.set_reduced_motion(true)
-  tab.visit("/")
   for width in [320, 340, 360, 390, 736, 1152] {
     tab.resize(width, 720)
     tab.click("Puzzle 12")
@@ -190,7 +191,7 @@ test "the widest name is never cut off, and the masthead's parts keep apart" {
 // A high-contrast theme drops backgrounds and the text's colors, and leaves only the text itself.
 test "every score and every pinch can be told from its text alone" {
   tab = open_blank_tab()
-  tab.store(:local, "scores", `{"best":{"First Fold":2,"The Other Way Round":8,"Leaf by Leaf":15}}`)
+  store_scores(tab, [("First Fold", 2), ("The Other Way Round", 8), ("Leaf by Leaf", 15)])
   tab.visit("/")
   expect tab.texts(css(".picker .stars"))[..4] == ["★★★", "★★☆", "☆☆☆", "★☆☆"]
 

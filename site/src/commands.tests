@@ -1,11 +1,11 @@
 import test_tabs { css, open_tab, wait }
-import ./helpers { face_in, text_of }
+import ./helpers { face_in, press_all, text_of }
 
 with test_tabs
 
 test "the game can be played from the keyboard" {
   tab = open_tab("/")
-  for key in ["t", "shift+r", "a", "t", "z", "h"] { tab.press(key) }
+  press_all(tab, "t shift+r a t z h")
   expect text_of(tab, "#moves") == "1" and tab.count(css(".hinted")) == 1
   tab.press("v")
   wait(2s)
@@ -14,7 +14,7 @@ test "the game can be played from the keyboard" {
 
 test "a key can't force a pinch that won't open, or undo past the start" {
   tab = open_tab("/")
-  for key in ["v", "z"] { tab.press(key) }
+  press_all(tab, "v z")
   wait(2s)
   expect text_of(tab, "#moves") == "0" and face_in(tab, "#top") == :daisy
 }

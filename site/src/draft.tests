@@ -1,6 +1,6 @@
 import test_tabs { BrowserTab, css, open_blank_tab, open_tab }
 import ./helpers {
-  choose_paper, copy_puzzle, judgment, link_to, panels_with, put_ladybug, tap_leaves,
+  choose_paper, copy_puzzle, judgment, link_to, panels_with, press_all, put_ladybug, tap_leaves,
 }
 import ./rules/puzzles { puzzles }
 
@@ -85,7 +85,7 @@ test "a name that's typed after Escape is a change of its own" {
   tab = open_tab("/")
   tab.click("Make your own")
   tab.type("Name", "first")
-  for key in ["escape", "a"] { tab.press(key) }
+  press_all(tab, "escape a")
   tab.click("Make your own")
   tab.type("Name", "second")
   for earlier in ["first", ""] {

@@ -1,7 +1,7 @@
 import random
 import test_tabs { BrowserTab, css, open_tab, wait }
 import ./helpers {
-  artwork_for, artwork_in, everything_saved, face_in, letter_for, link_to_one, link_to_two,
+  artwork_for, artwork_in, everything_saved, face_in, link_to_one, link_to_two, make_move,
   my_puzzles, open_without_motion, play_out, text_of,
 }
 import ./rules/ladybugs { Move, every_move }
@@ -124,7 +124,7 @@ test "no move or found face is lost, whenever the player reloads or changes tabs
     tab.click("Puzzle {index + 1}")
     match steps[dice.below(steps.size)] {
       :make(move) => {
-        tab.press(letter_for(move).lower_ascii())
+        make_move(tab, move, using: :keys)
         model[index].play(move)
       }
       :undo => {

@@ -1,6 +1,6 @@
 import test_tabs { BrowserTab, css, open_blank_tab, wait }
 import ./rules/game { Game }
-import ./rules/helpers { Placing }
+import ./rules/helpers { Placing, moves_spelled }
 import ./rules/hexagon { Pinch }
 import ./rules/ladybugs { Ladybug, Leaf, Move, Perch }
 import ./rules/layout { Layout, Paper }
@@ -19,23 +19,70 @@ pub fn open_without_motion(saved: [(Text, Text?)] = []) -> BrowserTab {
   tab
 }
 
-// Presses a button for each letter: A pinches up, V pinches down and T turns the paper over.
-pub fn play_out(tab: BrowserTab, letters: Str) {
-  for letter in letters.chars {
-    tab.click(match letter {
-      'A' => "Pinch up"
-      'V' => "Pinch down"
-      else => "Turn over"
-    })
+pub type Hand = mouse | finger
 
-    wait(2s)
+// Opens the page on a screen of this size, which is a touch screen unless it's for a mouse.
+pub fn open_screen(width: Int, height: Int, hand: Hand = :finger, at: Str = "/") -> BrowserTab {
+  tab = open_blank_tab()
+  if hand == :finger { tab.add_touch_screen() }
+  tab.set_frame_rate(2)
+  tab.resize(width, height)
+  tab.visit(at)
+  tab
+}
+
+pub type Level = middle | bottom
+
+// Scrolls until the target's middle or bottom is this far down the screen, if the page goes so far.
+pub fn scroll(tab: BrowserTab, target: Str, level: Level, y: F64) {
+  box = tab.bounding_box(target)
+  now = box.y + if level == :middle { box.height / 2.0 } else { box.height }
+  tab.scroll_by(css("html"), 0.0, (now - y).ceil())
+}
+
+// Presses Tab, or Shift and Tab, until this control has the focus.
+pub fn tab_to(tab: BrowserTab, target: Str, key: Str = "tab") {
+  for _ in 0..30 {
+    if tab.is_focused(target) { return }
+    tab.press(key)
+  }
+
+  panic("the keyboard doesn't reach {target}")
+}
+
+pub fn press_all(tab: BrowserTab, keys: Str) {
+  for key in keys.words() { tab.press(key) }
+}
+
+pub table key_for_move(move: Move) -> Str {
+  :pinch(:up)   => "a"
+  :pinch(:down) => "v"
+  :turn_over    => "t"
+}
+
+table button_for(move: Move) -> Str {
+  :pinch(:up)   => "Pinch up"
+  :pinch(:down) => "Pinch down"
+  :turn_over    => "Turn over"
+}
+
+pub type Input = clicks | taps | keys
+
+// A click lets the paper come to rest, while a tap or a key doesn't wait.
+pub fn make_move(tab: BrowserTab, move: Move, using: Input = :clicks) {
+  match using {
+    :clicks => {
+      tab.click(button_for(move))
+      wait(2s)
+    }
+    :taps => tab.tap(button_for(move))
+    :keys => tab.press(key_for_move(move))
   }
 }
 
-pub table letter_for(move: Move) -> Str {
-  :pinch(:up)   => "A"
-  :pinch(:down) => "V"
-  :turn_over    => "T"
+// Makes a move for each letter: A is the ▲ pinch, V is the ▼ pinch, and T turns the paper over.
+pub fn play_out(tab: BrowserTab, letters: Str, using: Input = :clicks) {
+  for move in moves_spelled(letters) { make_move(tab, move, using: using) }
 }
 
 // Opens a puzzle and finds all of its faces, by making the same pinch for as long as it opens.
@@ -49,7 +96,7 @@ pub fn find_every_face(tab: BrowserTab, index: Int) -> Game {
       pinch = if pinch == :up { :down } else { :up }
     }
 
-    play_out(tab, letter_for(:pinch(pinch)))
+    make_move(tab, :pinch(pinch))
     game.play(:pinch(pinch))
   }
 
@@ -164,6 +211,26 @@ pub fn everything_saved(tab: BrowserTab) -> List<(Text, Text?)> {
 // What's saved under each key that starts with this.
 pub fn saved_under(tab: BrowserTab, prefix: Str) -> List<(Text, Text?)> {
   everything_saved(tab).filter(((key, _)) => key.starts_with(prefix))
+}
+
+// Today each score has a key of its own, and earlier versions kept them all under one.
+pub type Format = today | older
+
+// Stores a best score for each of these titles.
+pub fn store_scores(tab: BrowserTab, scores: [(Text, Int)], format: Format = :today) {
+  if format == :older { return tab.store(:local, "scores", scores_text(scores)) }
+  for (title, moves) in scores {
+    tab.store(:local, "scores/{title}", scores_text([(title, moves)]))
+  }
+}
+
+// This shares no code with the page, so that it notices if the format changes.
+pub fn scores_text(scores: [(Text, Int)]) -> Text {
+  "\{\"best\":\{{scores.map(((title, moves)) => "\"{title}\":{moves}").join(",")}}}"
+}
+
+pub fn at_par(solved: [Puzzle]) -> List<(Text, Int)> {
+  solved.map(puzzle => (puzzle.title, puzzle.par))
 }
 
 // The link that's on the clipboard, without the site's name.

@@ -1,5 +1,7 @@
 import test_tabs { css, open_blank_tab, open_tab }
-import ./helpers { link_to, my_puzzles, play_out, standing, text_of, thinned_garden }
+import ./helpers {
+  Format, at_par, link_to, my_puzzles, play_out, standing, store_scores, text_of, thinned_garden,
+}
 import ./rules/puzzles { puzzles }
 
 with test_tabs
@@ -34,8 +36,7 @@ test "two homemade puzzles of one name each keep their own game, in every tab" {
 test "a homemade win leads to the first unsolved of the twelve, and counts only those as solved" {
   solved = each(2, 12)
   tab = open_blank_tab()
-  entries = puzzles[..solved].map(puzzle => "\"{puzzle.title}\":{puzzle.par}")
-  tab.store(:local, "scores", "\{\"best\":\{{entries.join(",")}}}")
+  store_scores(tab, at_par(puzzles[..solved]), format: each(Format.all))
   tab.visit(link_to(thinned_garden(), "Unsolved"))
   tab.visit(link_to(puzzles[0].layout(), "Quick"))
   play_out(tab, "AV")
@@ -100,8 +101,7 @@ test "Remove asks first, and a puzzle that's added again has its game and best s
 test "only a tab that's showing a removed puzzle leaves it, for the first unsolved or puzzle 1" {
   solved = each(2, 12)
   one = open_tab(link_to(puzzles[0].layout(), "Doomed"))
-  entries = puzzles[..solved].map(puzzle => "\"{puzzle.title}\":{puzzle.par}")
-  one.store(:local, "scores", "\{\"best\":\{{entries.join(",")}}}")
+  store_scores(one, at_par(puzzles[..solved]), format: each(Format.all))
   another = open_tab(link_to(puzzles[1].layout(), "Kept"))
   one.click("Pinch up")
   one.click("Hint")

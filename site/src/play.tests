@@ -1,5 +1,5 @@
 import test_tabs { css, open_tab, wait }
-import ./helpers { face_in, play_out, text_of }
+import ./helpers { face_in, play_out, press_all, text_of }
 
 with test_tabs
 
@@ -128,7 +128,7 @@ test "Undo takes back Play again, and the best score stays" {
 test "a hint and a pinch that won't open leave the offer standing" {
   tab = open_tab("/")
   play_out(tab, "T")
-  for key in ["shift+r", "v", "h"] { tab.press(key) }
+  press_all(tab, "shift+r v h")
   expect text_of(tab, "#status")
     == "Pinch a ▲ corner. You can finish in 2 moves. Undo will bring back 1 move."
 }

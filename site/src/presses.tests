@@ -1,24 +1,11 @@
-import test_tabs { BoundingBox, BrowserTab, css, open_blank_tab, wait }
+import test_tabs { BoundingBox, BrowserTab, css, wait }
 import ./helpers {
-  everything_saved, judgment, link_to, my_puzzles, panels_with, put_ladybug, standing, tap_leaves,
-  text_of,
+  Hand, everything_saved, judgment, link_to_one, my_puzzles, open_screen, panels_with, play_out,
+  put_ladybug, scroll, standing, tap_leaves, text_of,
 }
 import ./rules/plane { Point }
-import ./rules/puzzles { puzzles }
 
 with test_tabs
-
-type Hand = mouse | finger
-
-// Opens a screen that's showing "One".
-fn open_screen(hand: Hand, width: Int, height: Int) -> BrowserTab {
-  tab = open_blank_tab()
-  if hand == :finger { tab.add_touch_screen() }
-  tab.set_frame_rate(2)
-  tab.resize(width, height)
-  tab.visit(link_to(puzzles[0].layout(), "One"))
-  tab
-}
 
 fn middle_of(tab: BrowserTab, target: Str) -> Point {
   box = tab.bounding_box(target)
@@ -38,20 +25,15 @@ fn press(tab: BrowserTab, hand: Hand, target: Str, at: Point) {
   }
 }
 
-// Scrolls until the target's middle is this far from the top.
-fn scroll(tab: BrowserTab, target: Str, y: F64) {
-  tab.scroll_by(css("html"), 0.0, (middle_of(tab, target).y - y).round())
-}
-
 const paper = css(".tabletop")
 
 test "a double click on the Remove that confirms doesn't pinch the corner behind it, as a later click does" {
   set_time_limit(120s)
   (width, height) = each((1280, 900), (1920, 950))
   (pause, moves, undone) = each((120ms, "0", "18"), (1s, "1", "0"))
-  tab = open_screen(:mouse, width, height)
+  tab = open_screen(width, height, hand: :mouse, at: link_to_one)
   tab.click("Puzzle 12")
-  for key in "a a t v t v a v a a v v a v v a v v".words() { tab.press(key) }
+  play_out(tab, "AATVTVAVAAVVAVVAVV", using: :keys)
   tab.click("Restart")
   tab.click("Remove One")
   wait(1s)
@@ -66,9 +48,9 @@ test "a double click on the Remove that confirms doesn't pinch the corner behind
 
 test "a double tap on a puzzle's name opens it, and doesn't pinch the corner that scrolls there" {
   set_time_limit(120s)
-  tab = open_screen(:finger, 375, 667)
+  tab = open_screen(375, 667, at: link_to_one)
   tab.click("Puzzle 2")
-  scroll(tab, "One", 291.0)
+  scroll(tab, "One", :middle, 291.0)
   wait(1s)
   spot = Point { x: 89.0, y: 291.0 }
   press(tab, :finger, "One", spot)
@@ -80,7 +62,7 @@ test "a double tap on a puzzle's name opens it, and doesn't pinch the corner tha
 test "both halves of a double click count on a button or a corner that stays put" {
   set_time_limit(120s)
   hand = each(Hand.all)
-  tab = open_screen(hand, 1280, 900)
+  tab = open_screen(1280, 900, hand: hand, at: link_to_one)
   for (puzzle, target, moves) in [
     (6, Text("Turn over"), "2"),
     (6, Text("Undo"), "0"),
@@ -99,7 +81,7 @@ test "both halves of a double click count on a button or a corner that stays put
 
 test "a quick click on a corner counts if it's far from the click that closed a dialog" {
   set_time_limit(120s)
-  tab = open_screen(:mouse, 1280, 900)
+  tab = open_screen(1280, 900, hand: :mouse, at: link_to_one)
   tab.set_reduced_motion(true)
   tab.click("Puzzle 1")
   tab.click("How to play")
@@ -136,8 +118,9 @@ fn expect_just_first_tap(tab: BrowserTab, first: Str, second: Str, spot: Point) 
   expect (second, standing(tab), everything_saved(tab)) == before
 }
 
-fn start_over(tab: BrowserTab, keys: Str) {
-  for key in "shift+r {keys}".words() { tab.press(key) }
+fn start_over(tab: BrowserTab, letters: Str) {
+  tab.press("shift+r")
+  play_out(tab, letters, using: :keys)
   wait(1s)
 }
 
@@ -145,17 +128,17 @@ fn start_over(tab: BrowserTab, keys: Str) {
 // motion it does so at once.
 test "the second half of a double tap does nothing to any control that the first scrolled there" {
   set_time_limit(240s)
-  (first, keys) = each((css("[data-corner='3']"), "a"), (Text("One"), "t t"))
-  tab = open_screen(:finger, 375, 500)
+  (first, letters) = each((css("[data-corner='3']"), "A"), (Text("One"), "TT"))
+  tab = open_screen(375, 500, at: link_to_one)
   tab.set_reduced_motion(true)
-  start_over(tab, keys)
-  scroll(tab, first, 450.0)
+  start_over(tab, letters)
+  scroll(tab, first, :middle, 450.0)
   press(tab, :finger, first, middle_of(tab, first))
   landings = controls_in(tab).map(it => (it, tab.bounding_box(it)))
   var tried = 0
   for (second, landing) in landings {
-    start_over(tab, keys)
-    scroll(tab, first, (landing.y + landing.height / 2.0).clamp(30.0, 470.0))
+    start_over(tab, letters)
+    scroll(tab, first, :middle, (landing.y + landing.height / 2.0).clamp(30.0, 470.0))
     spot = shared_point(tab.bounding_box(first), landing) else continue
     expect_just_first_tap(tab, first, second, spot)
     tried += 1
@@ -168,15 +151,15 @@ test "nor to any that was behind a dialog" {
   set_time_limit(240s)
   (opener, first) =
     each(("Remove One", "Cancel"), ("How to play", "Close"), ("Make your own", "Close"))
-  tab = open_screen(:finger, 375, 667)
-  start_over(tab, "t t")
+  tab = open_screen(375, 667, at: link_to_one)
+  start_over(tab, "TT")
   tab.click(opener)
   wait(1s)
   (button, level) = (tab.bounding_box(first), middle_of(tab, first).y)
   tab.press("escape")
   var tried = 0
   for second in controls_in(tab) {
-    scroll(tab, second, level)
+    scroll(tab, second, :middle, level)
     spot = shared_point(button, tab.bounding_box(second)) else continue
 
     // A click would scroll to the opener.
@@ -190,7 +173,7 @@ test "nor to any that was behind a dialog" {
 
 test "a double tap in the workshop puts nothing on the panel that its first half moved there" {
   set_time_limit(120s)
-  tab = open_screen(:finger, 320, 568)
+  tab = open_screen(320, 568, at: link_to_one)
   tab.click("Make your own")
   put_ladybug(tab, :plum, 9)
   tap_leaves(tab, :plum, "F7")
@@ -209,7 +192,7 @@ test "a double tap in the workshop puts nothing on the panel that its first half
 test "both halves of a double click or tap count on a panel of the workshop that stays put" {
   set_time_limit(120s)
   (hand, width, height) = each((Hand.mouse, 1280, 900), (Hand.finger, 375, 667))
-  tab = open_screen(hand, width, height)
+  tab = open_screen(width, height, hand: hand, at: link_to_one)
   tab.set_reduced_motion(true)
   tab.click("Make your own")
   put_ladybug(tab, :plum, 9)

@@ -2,7 +2,7 @@ import random
 import test_tabs { BrowserTab, css, open_blank_tab, open_tab, wait }
 import ./helpers {
   code_of_one, everything_saved, face_in, link_to, link_to_one, my_puzzles, open_without_motion,
-  play_out, saved_under, standing, text_of,
+  play_out, saved_under, standing, store_scores, text_of,
 }
 import ./rules/puzzles { puzzles }
 import ./rules/recipe { Name }
@@ -82,7 +82,7 @@ test "a game that was saved with moves past a win opens at that win" {
   walked = `[["daisy","clover"],["rose","daisy"],["clover","rose"]]`
   game = "\{\"moves\":{moves},\"walked\":{walked}}"
   tab.store(:local, "games", "\{\"games\":\{\"First Fold\":{game}},\"latest\":\"First Fold\"}")
-  tab.store(:local, "scores", `{"best":{"First Fold":2}}`)
+  store_scores(tab, [("First Fold", 2)], format: :older)
   tab.visit("/")
   tab.click("Puzzle 1")
   expect text_of(tab, "#verdict b") == "Gathered in 2 moves!" and face_in(tab, "#top") == :clover
@@ -183,8 +183,8 @@ test "everything that an earlier version saved still opens, and play goes on fro
 
 // Each player keeps to one of the twelve, and to a homemade copy of it that has the player's name.
 table Player | index: Int | win: Str {
-  ann        | 0          | "a v"
-  bob        | 1          | "a v a t"
+  ann        | 0          | "AV"
+  bob        | 1          | "AVAT"
 }
 
 type Deed = open_link | open_original | turn_over | win | undo | restart | remove
@@ -194,8 +194,11 @@ fn carry_out(tab: BrowserTab, player: Player, deeds: [Deed]) {
     match deed {
       :open_link => tab.visit(link_to(puzzles[player.index].layout(), Name(player.name)))
       :open_original => tab.click("Puzzle {player.index + 1}")
-      :turn_over => tab.press("t")
-      :win => for key in "shift+r {player.win}".words() { tab.press(key) }
+      :turn_over => play_out(tab, "T", using: :keys)
+      :win => {
+        tab.press("shift+r")
+        play_out(tab, player.win, using: :keys)
+      }
       :undo => tab.press("z")
       :restart => tab.press("shift+r")
       :remove => if tab.count("Remove {player.name}") == 1 {

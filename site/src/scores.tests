@@ -1,5 +1,8 @@
 import test_tabs { BrowserTab, css, open_blank_tab, open_tab, wait }
-import ./helpers { letter_for, play_out, saved_under, text_of }
+import ./helpers {
+  Format, at_par, key_for_move, make_move, play_out, saved_under, scores_text, store_scores,
+  text_of,
+}
 import ./rules/solver { solve }
 
 with test_tabs
@@ -62,8 +65,7 @@ test "scores that can't be read don't stop the game" {
 test "a score that was saved before is read back, and the last puzzle to be solved says so" {
   tab = open_blank_tab()
   tab.set_frame_rate(2)
-  entries = puzzles[..11].map(puzzle => "\"{puzzle.title}\":{2 * puzzle.par}")
-  tab.store(:local, "scores", "\{\"best\":\{{entries.join(",")}}}")
+  store_scores(tab, puzzles[..11].map(it => (it.title, 2 * it.par)), format: each(Format.all))
   tab.visit("/")
   expect text_of(tab, "#title") == "The Whole Garden" and stars_at(tab, "#stars-11") == 2
   play_out(tab, "AATVTVAVAAVVAVVAVVV")
@@ -90,21 +92,17 @@ test "a puzzle that's unsolved doesn't show three filled stars" {
 }
 
 // Opens the page with every puzzle solved but these.
-fn open_with_unsolved(indexes: [Int]) -> BrowserTab {
-  var entries = List<Text>()
-  for index, puzzle in puzzles {
-    if not indexes.has(index) { entries.push("\"{puzzle.title}\":{puzzle.par}") }
-  }
-
+fn open_with_unsolved(indexes: [Int], format: Format) -> BrowserTab {
+  unsolved = indexes.map(index => puzzles[index])
   tab = open_blank_tab()
   tab.set_frame_rate(2)
-  tab.store(:local, "scores", "\{\"best\":\{{entries.join(",")}}}")
+  store_scores(tab, at_par(puzzles.filter(puzzle => not unsolved.has(puzzle))), format: format)
   tab.visit("/")
   tab
 }
 
 test "a player who leaves the first puzzle until last is told that they've solved them all" {
-  tab = open_with_unsolved([0])
+  tab = open_with_unsolved([0], each(Format.all))
   play_out(tab, "AV")
   expect text_of(tab, "#verdict small") == "It can’t be done in fewer. That’s every puzzle solved."
 }
@@ -112,10 +110,11 @@ test "a player who leaves the first puzzle until last is told that they've solve
 test "each puzzle's win says that every puzzle is solved just when none is left" {
   set_time_limit(120s)
   (index, is_last) = (each(0..puzzles.size), each(true, false))
-  tab = open_with_unsolved(if is_last { [index] } else { [index, (index + 5) % puzzles.size] })
+  unsolved: List<Int> = if is_last { [index] } else { [index, (index + 5) % puzzles.size] }
+  tab = open_with_unsolved(unsolved, Format.all[index % 2])
   tab.click("Puzzle {index + 1}")
   moves = solve(puzzles[index].start(), puzzles[index].leaves) else panic("it has no solution")
-  for move in moves { tab.press(letter_for(move).lower_ascii()) }
+  for move in moves { make_move(tab, move, using: :keys) }
   wait(2s)
   expect tab.count(css("#verdict")) == 1
   expect tab.has_text(css("#verdict"), "every puzzle solved") == is_last
@@ -125,7 +124,7 @@ test "a long game that was never won leaves no score" {
   tab = open_tab("/")
   tab.set_frame_rate(2)
   tab.click("Puzzle 12")
-  for _ in 0..39 { tab.press("t") }
+  play_out(tab, "T".repeat(39), using: :keys)
   tab.reload()
   expect text_of(tab, "#moves") == "39" and text_of(tab, "#best") == "–"
   expect stars_at(tab, "#stars-12") == 0
@@ -142,13 +141,13 @@ test "in each puzzle, nothing is saved under the scores' keys until a win, and t
   moves = solve(puzzle.start(), puzzle.leaves) else panic("it has no solution")
   keys = List.filled(2 * puzzle.par + 2, Text("t"))
     + ["h", "shift+r", "z", "z", "t"]
-    + moves.map(move => letter_for(move).lower_ascii())
+    + moves.map(move => Text(key_for_move(move)))
   for key in keys {
     expect saved_under(tab, "scores").is_empty()
     tab.press(key)
   }
 
-  score = "\{\"best\":\{\"{puzzle.title}\":{3 * puzzle.par + 2}}}"
+  score = scores_text([(puzzle.title, 3 * puzzle.par + 2)])
   earned: List<(Text, Text?)> = [("scores/{puzzle.title}", score)]
   for key in ["t", "shift+r", "z", "z", "z", "shift+r"] {
     expect saved_under(tab, "scores") == earned
@@ -161,7 +160,7 @@ test "in each puzzle, nothing is saved under the scores' keys until a win, and t
 test "a worse win never replaces a score that an earlier version or an unheard tab saved" {
   tab = open_tab("/")
   (key, is_heard) = each(("scores", true), ("scores/First Fold", false))
-  tab.store(:local, key, `{"best":{"First Fold":4}}`, is_heard: is_heard)
+  tab.store(:local, key, scores_text([("First Fold", 4)]), is_heard: is_heard)
   for (letters, best) in [("TTTTAV", "4"), ("AV", "2")] {
     play_out(tab, letters)
     tab.click("Play again")

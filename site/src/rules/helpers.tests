@@ -149,7 +149,8 @@ pub fn moves_spelled(letters: Str) -> List<Move> {
     moves.push(match letter {
       'A' => :pinch(:up)
       'V' => :pinch(:down)
-      else => :turn_over
+      'T' => :turn_over
+      else => panic("{letter} isn't a move")
     })
   }
 

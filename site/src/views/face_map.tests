@@ -1,7 +1,8 @@
-import test_tabs { BrowserTab, css, open_blank_tab, open_tab, wait }
+import test_tabs { BrowserTab, css, open_tab, wait }
 import ../helpers {
-  artwork_for, artwork_in, face_in, find_every_face, ladybugs_in, leaves_in, numbers_in, outline_in,
-  play_out, text_of, choose, copy_puzzle, everything_saved, on_map, standing,
+  artwork_for, artwork_in, choose, copy_puzzle, everything_saved, face_in, find_every_face,
+  ladybugs_in, leaves_in, numbers_in, on_map, open_screen, outline_in, play_out, standing, tab_to,
+  text_of,
 }
 import ../rules/puzzles { puzzles }
 
@@ -112,9 +113,9 @@ test "no drawing lets a ladybug hide a leaf of any kind" {
   tab = open_tab("/")
   tab.set_reduced_motion(true)
   tab.click("Puzzle 12")
-  for letter in "aatvtvavaavvavvavv".chars { tab.press("{letter}") }
+  play_out(tab, "AATVTVAVAAVVAVVAVV", using: :keys)
   expect_leaves_to_show(tab, "#underside")
-  tab.press("v")
+  play_out(tab, "V", using: :keys)
   for kind in ["ruby", "sunny", "skye", "plum"] {
     expect tab.count(css("#map .leaf.kind-{kind}:has(~ g .ladybug)")) > 0
   }
@@ -278,15 +279,6 @@ test "a trip that gathers the ladybugs stops there, is scored, and leaves no fac
   expect text_of(tab, "#moves") == "4" and tab.name_of(on_map(:daisy)) == "Go to Daisy: 2 moves"
 }
 
-fn open_phone() -> BrowserTab {
-  tab = open_blank_tab()
-  tab.add_touch_screen()
-  tab.set_frame_rate(2)
-  tab.resize(320, 568)
-  tab.visit("/")
-  tab
-}
-
 const case_5_offers: List<Text> = [
   "Go to Daisy: 1 move",
   "Go to Clover: 6 moves",
@@ -303,23 +295,14 @@ fn expect_end_of_case_5(tab: BrowserTab) {
 
 test "trip case 5, by taps at 320 × 568" {
   set_time_limit(120s)
-  tab = open_phone()
+  tab = open_screen(320, 568)
   tab.tap("Puzzle 11")
-  for pinch in ["up", "up", "down", "down", "down"] { tab.tap("Pinch {pinch}") }
+  play_out(tab, "AAVVV", using: :taps)
   wait(2s)
   expect offers(tab) == case_5_offers
   tab.tap(on_map(:clover))
   wait(2s)
   expect_end_of_case_5(tab)
-}
-
-fn tab_to(tab: BrowserTab, target: Str) {
-  for _ in 0..40 {
-    if tab.is_focused(target) { return }
-    tab.press("tab")
-  }
-
-  panic("Tab never reaches {target}")
 }
 
 test "trip case 5, by keyboard alone, which keeps the focus and the place on the page" {
@@ -329,7 +312,8 @@ test "trip case 5, by keyboard alone, which keeps the focus and the place on the
   (width, height, key) = each((320, 568, "space"), (1280, 600, "enter"))
   tab.resize(width, height)
   tab_to(tab, "Puzzle 11")
-  for pressed in ["enter", "a", "a", "v", "v", "v"] { tab.press(pressed) }
+  tab.press("enter")
+  play_out(tab, "AAVVV", using: :keys)
   wait(2s)
   expect offers(tab) == case_5_offers
   tab_to(tab, on_map(:clover))

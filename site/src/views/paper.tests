@@ -1,6 +1,6 @@
 import test_tabs { BrowserTab, css, open_tab, wait }
 import ../helpers {
-  Artwork, artwork_for, artwork_in, coincide, letter_for, numbers_in, outline_in, play_out, text_of,
+  Artwork, artwork_for, artwork_in, coincide, make_move, numbers_in, outline_in, play_out, text_of,
 }
 import ../rules/game { Game }
 import ../rules/hexagon { Hexagon, Pinch }
@@ -116,11 +116,7 @@ test "all along a solution of each puzzle, the page shows and offers just what t
     expect_arrows(tab, game)
     expect_roster(tab, game)
     game.play(move)
-    if not game.is_won() {
-      play_out(tab, letter_for(move))
-    } else {
-      tab.press(letter_for(move).lower_ascii())
-    }
+    make_move(tab, move, using: if game.is_won() { :keys } else { :clicks })
   }
 
   // The game is over while the winning move is still under way, as well as after it.

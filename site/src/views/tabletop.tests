@@ -1,5 +1,5 @@
-import test_tabs { BrowserTab, css, open_blank_tab, open_tab, wait }
-import ../helpers { face_in, open_without_motion, play_out, text_of }
+import test_tabs { BrowserTab, css, open_tab, wait }
+import ../helpers { face_in, open_screen, open_without_motion, play_out, text_of }
 import ../rules/plane { polar }
 
 with test_tabs
@@ -93,9 +93,7 @@ test "an Undo or a Restart in the middle of a drag ends the drag" {
 }
 
 test "a second finger is ignored, and a canceled touch springs back" {
-  tab = open_blank_tab()
-  tab.add_touch_screen()
-  tab.visit("/")
+  tab = open_screen(1280, 800)
   size = tab.bounding_box(css(table)).width
   tab.finger_down(css(table), size * 0.5, size * 0.085)
   tab.finger_move(css(table), size * 0.5, size * 0.4)
@@ -120,7 +118,7 @@ test "after a win, no key, tap or swipe makes a move or shifts the paper, but Un
   tab = open_tab("/")
   tab.set_frame_rate(2)
   play_out(tab, "AV")
-  for key in ["a", "t"] { tab.press(key) }
+  play_out(tab, "AT", using: :keys)
   expect text_of(tab, "#moves") == "2"
   for corner in 0..6 {
     tip = polar(1.0, 60.0 * F64(corner))
@@ -184,15 +182,6 @@ test "each handle is drawn where a tap takes hold of it" {
   }
 }
 
-fn open_touch_screen(width: Int, height: Int) -> BrowserTab {
-  tab = open_blank_tab()
-  tab.add_touch_screen()
-  tab.resize(width, height)
-  tab.visit("/")
-  tab.set_frame_rate(2)
-  tab
-}
-
 // Presses the middle of a handle with a finger, which slips by this many pixels before it lifts.
 fn tap_handle(tab: BrowserTab, corner: Int, slip: Point) {
   (whole, handle) =
@@ -205,7 +194,7 @@ fn tap_handle(tab: BrowserTab, corner: Int, slip: Point) {
 }
 
 test "on a phone, a finger that slips a little still taps a handle" {
-  tab = open_touch_screen(390, 760)
+  tab = open_screen(390, 760)
   tap_handle(tab, 0, Point { x: 8.0, y: 0.0 })
   expect text_of(tab, "#moves") == "1"
 }
@@ -214,7 +203,7 @@ test "on a phone, a finger that slips a little still taps a handle" {
 test "on any screen, a handle takes each tap that a button would, and a nudge isn't one" {
   set_time_limit(120s)
   (width, height) = each((320, 568), (800, 1100), (1600, 1200))
-  tab = open_touch_screen(width, height)
+  tab = open_screen(width, height)
 
   // These pinches would win the first two puzzles, and a win ends the game.
   tab.click("Puzzle 3")

@@ -1,24 +1,9 @@
-import test_tabs { BrowserTab, css, open_blank_tab, wait }
-import ../helpers { on_map, play_out, text_of }
+import test_tabs { BrowserTab, css, wait }
+import ../helpers { at_par, on_map, open_screen, play_out, scroll, store_scores, text_of }
 
 with test_tabs
 
 const hexagon = ".tabletop"
-
-fn open_screen(width: Int, height: Int) -> BrowserTab {
-  tab = open_blank_tab()
-  tab.add_touch_screen()
-  tab.set_frame_rate(2)
-  tab.resize(width, height)
-  tab.visit("/")
-  tab
-}
-
-// Scrolls until this part's bottom edge is that far down the screen, if the page goes so far.
-fn scroll(tab: BrowserTab, part: Str, bottom: Int) {
-  box = tab.bounding_box(css(part))
-  tab.scroll_by(css("html"), 0.0, (box.y + box.height).ceil() - F64(bottom))
-}
 
 // How many pixels of a part are above the screen, and how many are below it.
 fn hidden(tab: BrowserTab, part: Str, height: Int) -> (F64, F64) {
@@ -36,7 +21,7 @@ test "on a short phone, a win shows the whole hexagon with its stars, verdict an
   set_time_limit(120s)
   (width, height) = each((320, 568), (375, 553))
   tab = open_screen(width, height)
-  scroll(tab, ".moves", height)
+  scroll(tab, css(".moves"), :bottom, F64(height))
   expect hidden(tab, hexagon, height) == (0.0, 0.0) and hidden(tab, ".moves", height) == (0.0, 0.0)
   play_out(tab, "AV")
   expect_whole_win(tab, height)
@@ -48,17 +33,12 @@ test "on a short phone, a win shows the whole hexagon with its stars, verdict an
 test "on a phone that's held sideways, a win leaves as much of the hexagon in view" {
   set_time_limit(120s)
   tab = open_screen(844, 390)
-  scroll(tab, ".moves", 390)
+  scroll(tab, css(".moves"), :bottom, 390.0)
   play_out(tab, "A")
   (above, below) = hidden(tab, hexagon, 390)
   play_out(tab, "V")
   (now_above, now_below) = hidden(tab, hexagon, 390)
   expect now_above <= above and now_below <= below and tab.is_focused("Next puzzle")
-}
-
-fn solve_every_puzzle(tab: BrowserTab) {
-  entries = puzzles.map(puzzle => "\"{puzzle.title}\":{puzzle.par}")
-  tab.store(:local, "scores", "\{\"best\":\{{entries.join(",")}}}")
 }
 
 // The upright screens include the smallest of each layout, and the last of the others is shorter
@@ -67,15 +47,15 @@ test "wherever the page is scrolled, a win hides none of the hexagon, and fits a
   set_time_limit(120s)
   tab = open_screen(320, 553)
   tab.set_reduced_motion(true)
-  if each(false, true) { solve_every_puzzle(tab) }
+  if each(false, true) { store_scores(tab, at_par(puzzles)) }
   play_out(tab, "A")
   upright = [(320, 553), (412, 915), (735, 736), (736, 737), (1152, 1153)]
   for (width, height) in upright[..] + [(1280, 600), (844, 390), (667, 320), (568, 230)] {
     tab.resize(width, height)
     for bottom in [2 * height, height, 150, -100] {
-      scroll(tab, hexagon, bottom)
+      scroll(tab, css(hexagon), :bottom, F64(bottom))
       (from, to) = stretch_in_view(tab, height)
-      tab.press("v")
+      play_out(tab, "V", using: :keys)
       (now_from, now_to) = stretch_in_view(tab, height)
       expect from >= to or (now_from <= from and now_to >= to)
       if height > width { expect_whole_win(tab, height) }
@@ -99,7 +79,7 @@ test "the tap that wins presses nothing else, and leaves the focus on Next puzzl
   play_out(tab, "A")
   for corner in [1, 3, 5] {
     for bottom in [553, 500] {
-      scroll(tab, hexagon, bottom)
+      scroll(tab, css(hexagon), :bottom, F64(bottom))
       tab.tap(css("[data-corner='{corner}']"))
       wait(2s)
       expect text_of(tab, "#verdict b") == "Gathered in 2 moves!"
@@ -114,9 +94,9 @@ test "a win by a long trip shows whole on an upright screen, though the map is f
   set_time_limit(120s)
   tab = open_screen(320, 553)
   tab.set_reduced_motion(true)
-  solve_every_puzzle(tab)
+  store_scores(tab, at_par(puzzles))
   tab.click("Puzzle 12")
-  for letter in "aatvtvvaavavvavvaatv".chars { tab.press("{letter}") }
+  play_out(tab, "AATVTVVAAVAVVAVVAATV", using: :keys)
   for (width, height) in [(320, 553), (412, 915), (735, 736), (736, 737)] {
     tab.resize(width, height)
     tab.tap(on_map(:lotus))

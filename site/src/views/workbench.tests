@@ -1,7 +1,7 @@
-import test_tabs { BrowserTab, css, open_blank_tab, open_tab, wait }
+import test_tabs { BrowserTab, css, open_tab, wait }
 import ../helpers {
-  artwork_for, artwork_in, choose_paper, copy_puzzle, judgment, outline_in, panels_with,
-  saved_under, standing, text_of,
+  artwork_for, artwork_in, choose_paper, copy_puzzle, judgment, open_screen, outline_in,
+  panels_with, play_out, press_all, saved_under, standing, tab_to, text_of,
 }
 import ../rules/helpers as layouts { every_panel }
 import ../rules/layout { Paper }
@@ -30,15 +30,6 @@ test "on each paper, every panel is drawn with its face, its leaf and its ladybu
   }
 }
 
-fn open_phone() -> BrowserTab {
-  tab = open_blank_tab()
-  tab.add_touch_screen()
-  tab.set_frame_rate(2)
-  tab.resize(320, 568)
-  tab.visit("/")
-  tab
-}
-
 fn is_in_sight(tab: BrowserTab, target: Str) -> Bool {
   box = tab.bounding_box(target)
   box.x >= 0.0 and box.x + box.width <= 320.0 and box.y >= 0.0 and box.y + box.height <= 568.0
@@ -46,7 +37,7 @@ fn is_in_sight(tab: BrowserTab, target: Str) -> Bool {
 
 test "a puzzle is made and won by taps on a small phone" {
   set_time_limit(120s)
-  tab = open_phone()
+  tab = open_screen(320, 568)
   for label in ["Puzzle 8", "Make your own", "Copy “No Way Back”"] { tab.tap(label) }
   expect judgment(tab) == "Par 13"
   for label in ["Put a leaf", "B2"] { tab.tap(label) }
@@ -68,12 +59,7 @@ test "a puzzle is made and won by taps on a small phone" {
   tab.tap("Make your own")
   expect judgment(tab) == "Par 11"
   tab.tap("Play it")
-  for letter in "ATVVAVVVAVA".chars {
-    tab.tap(
-      if letter == 'A' { "Pinch up" } else if letter == 'V' { "Pinch down" } else { "Turn over" }
-    )
-  }
-
+  play_out(tab, "ATVVAVVVAVA", using: :taps)
   wait(2s)
   expect standing(tab) == "No Way Back | 11 | 11 | 11"
 }
@@ -81,7 +67,7 @@ test "a puzzle is made and won by taps on a small phone" {
 test "on a small phone, every panel of every paper is big enough, and takes its own tap" {
   set_time_limit(120s)
   paper = each(Paper.all)
-  tab = open_phone()
+  tab = open_screen(320, 568)
   tab.tap("Make your own")
   choose_paper(tab, paper)
   expect tab.bounding_boxes(css(".target")).all(box => box.width >= 44.0 and box.height >= 44.0)
@@ -94,26 +80,12 @@ test "on a small phone, every panel of every paper is big enough, and takes its 
 
 test "on a phone that's held sideways, a refusal and the verdict show as the strip is tapped" {
   set_time_limit(120s)
-  tab = open_phone()
+  tab = open_screen(320, 568)
   tab.resize(844, 390)
   for label in ["Make your own", "Put a leaf", "F1"] { tab.tap(label) }
   for box in tab.bounding_boxes(css("#refusal, #judgment")) {
     expect box.height > 0.0 and box.y + box.height <= 390.0
   }
-}
-
-// Presses Tab, or Shift and Tab, until this control has the focus.
-fn tab_to(tab: BrowserTab, target: Str, key: Str = "tab") {
-  for _ in 0..30 {
-    if tab.is_focused(target) { return }
-    tab.press(key)
-  }
-
-  panic("the keyboard doesn't reach {target}")
-}
-
-fn press_all(tab: BrowserTab, keys: Str) {
-  for key in keys.words() { tab.press(key) }
 }
 
 test "a puzzle is made and won by the keyboard alone, whichever way the strip runs" {
@@ -147,7 +119,8 @@ test "a puzzle is made and won by the keyboard alone, whichever way the strip ru
   tab.press("enter")
   expect judgment(tab) == "Par 11"
   tab_to(tab, "Play it")
-  press_all(tab, "enter a t v v a v v v a v a")
+  tab.press("enter")
+  play_out(tab, "ATVVAVVVAVA", using: :keys)
   wait(2s)
   expect standing(tab) == "No Way Back | 11 | 11 | 11"
 }
@@ -156,7 +129,7 @@ test "no key in the workshop reaches the game, even once Undo has disabled itsel
   set_time_limit(120s)
   tab = open_tab("/")
   tab.resize(1280, 800)
-  press_all(tab, "t t")
+  play_out(tab, "TT", using: :keys)
   games = saved_under(tab, "games")
   expect games.size == 1
   tab.click("Make your own")
@@ -177,7 +150,7 @@ test "no key in the workshop reaches the game, even once Undo has disabled itsel
 // A toast can be reached while a dialog is open, though it's outside it.
 test "nor does a key reach the game from a toast that's over the workshop" {
   set_time_limit(120s)
-  tab = open_phone()
+  tab = open_screen(320, 568)
   tab.visit("/#damaged")
   tab.click("Make your own")
   tab.press_in(css(".toast button"), "t")
