@@ -4,7 +4,7 @@
 import assert from "node:assert/strict"
 import { withTab } from "./lib/chromium.mjs"
 
-// The ticket's case 8, which has no par, and some 99,000 positions.
+// The layout that rules/helpers.tests calls `full_without_par`, which has some 99,000 positions.
 const wide = "/#puzzle=BQwOCA0DAAQCAAADAAADAAAAAgIAAgEABAACAAAAAQAAAAAEAQABAwABAwAEAAQ.V2lkZQ.e99db4ea"
 
 // Two long searches that hill climbing found: 114,000 positions with no par, and 72,000 for one.

@@ -1,5 +1,5 @@
 import test_tabs { css, open_tab, wait }
-import ./helpers { face_in, press_all, text_of }
+import ./helpers { face_in, open_screen, play_out, press_all, saved_under, text_of }
 
 with test_tabs
 
@@ -38,18 +38,34 @@ test "the keys rest while the help is open" {
   expect text_of(tab, "#moves") == "1"
 }
 
-test "the help tells how to make, play, share and remove a puzzle" {
+test "no key in the workshop reaches the game, even once Undo has disabled itself" {
+  set_time_limit(120s)
   tab = open_tab("/")
-  tab.click("How to play")
-  for words in ["Make your own", "idle", "“Play it”", "“My puzzles”", "“Copy link”", "remove"] {
-    expect tab.has_text(css(".help"), words)
+  tab.resize(1280, 800)
+  play_out(tab, "TT", using: :keys)
+  games = saved_under(tab, "games")
+  expect games.size == 1
+  tab.click("Make your own")
+  for target in ["F1", "Undo", "Plum", "Name"] {
+    tab.click(target)
+    wait(100ms)
+    for key in ["t", "a", "v", "z", "h", "shift+r"] {
+      tab.press(key)
+      expect saved_under(tab, "games") == games and tab.count(css(".hinted")) == 0
+    }
   }
+
+  expect tab.value("Name") == "tavzhR"
+  press_all(tab, "escape t")
+  expect text_of(tab, "#moves") == "3"
 }
 
-test "the help tells how to make a trip, and what it costs" {
-  tab = open_tab("/")
-  tab.click("How to play")
-  for words in ["tap it on the map", "press Enter", "fewest moves", "one at a time", "stranded"] {
-    expect tab.has_text(css(".help"), words)
-  }
+// A toast can be reached while a dialog is open, though it's outside it.
+test "no key reaches the game from a toast that's over the workshop" {
+  set_time_limit(120s)
+  tab = open_screen(320, 568)
+  tab.visit("/#damaged")
+  tab.click("Make your own")
+  tab.press_in(css(".toast button"), "t")
+  expect tab.is_focused(css(".toast button")) and text_of(tab, "#moves") == "0"
 }

@@ -190,7 +190,7 @@ pub const code_of_one = "AAQJCAAAAgAAAAAAAAAAAAADAAAAAAA"
 pub const link_to_one = "/#puzzle=AAQJCAAAAgAAAAAAAAAAAAADAAAAAAA.T25l.15fa911c"
 pub const link_to_two = "/#puzzle=AAEICQAAAAEAAAEAAAAAAAACAAAAAAA.VHdv.b17748eb"
 
-// The layout of the ticket's case 3, which is puzzle 12 without Skye's leaf on F17.
+// Puzzle 12 without Skye's leaf on F17, which has a par of 9.
 pub fn thinned_garden() -> Layout {
   var layout = puzzles[11].layout()
   layout.remove_leaf(Panel { triangle: 16, side: :front })
@@ -282,4 +282,10 @@ pub fn on_map(face: Face) -> Text { css("[data-destination={face.name}]") }
 pub fn choose(tab: BrowserTab, face: Face) {
   tab.click(on_map(face))
   wait(2s)
+}
+
+// The middle of a face on the map, in the drawing's own units.
+pub fn station_at(tab: BrowserTab, face: Face) -> Point {
+  [x, y] = numbers_in(tab, "[data-station={face.name}]", "transform") else panic("it isn't placed")
+  Point { x, y }
 }

@@ -3,7 +3,7 @@ import ./helpers {
   copied_link, everything_saved, face_in, link_to, my_puzzles, play_out, standing, text_of,
   thinned_garden,
 }
-import ./rules/helpers as layouts { Placing, layout_of, longest_par, widest_search }
+import ./rules/helpers as layouts { Placing, layout_of, full_with_par, full_without_par }
 import ./rules/layout { Layout }
 import ./rules/puzzles { puzzles }
 
@@ -40,7 +40,7 @@ test "a link with no par is refused, and leaves the game and the saves as they w
   layout = each(
     Layout(:three),
     layout_of(:three, [Placing { ladybug: :plum, on: 1 }]),
-    layout_of(:fan, widest_search),
+    layout_of(:fan, full_without_par),
   )
   tab = open_tab(link_to(thinned_garden(), "Mine"))
   play_out(tab, "A")
@@ -66,9 +66,9 @@ test "a name is shown as plain text, and a layout keeps the name that it first c
   expect text_of(tab, ".printout h2") == "Fold your own: {name}"
 }
 
-test "following the hints wins the longest puzzle in its par" {
+test "following the hints wins a puzzle of 25 moves in its par" {
   set_time_limit(120s)
-  tab = open_tab(link_to(layout_of(:fan, longest_par), "Long"))
+  tab = open_tab(link_to(layout_of(:fan, full_with_par), "Long"))
   tab.set_frame_rate(1)
   for left in reverse 1..=25 {
     tab.click("Hint")

@@ -147,7 +147,7 @@ test "the second half of a double tap does nothing to any control that the first
   expect tried > 0
 }
 
-test "nor to any that was behind a dialog" {
+test "the second half of a double tap does nothing to any control that was behind a dialog" {
   set_time_limit(240s)
   (opener, first) =
     each(("Remove One", "Cancel"), ("How to play", "Close"), ("Make your own", "Close"))

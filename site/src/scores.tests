@@ -44,16 +44,6 @@ test "two tabs keep each other's scores" {
   expect stars_at(one, "#stars-1") == 3 and stars_at(one, "#stars-2") == 3
 }
 
-test "the last puzzle leads back to one that's unsolved" {
-  tab = open_tab("/")
-  tab.set_frame_rate(2)
-  tab.click("Puzzle 12")
-  play_out(tab, "AATVTVAVAAVVAVVAVVV")
-  expect stars_at(tab, "#award") == 3
-  tab.click("Next puzzle")
-  expect text_of(tab, "#title") == "First Fold"
-}
-
 test "scores that can't be read don't stop the game" {
   tab = open_blank_tab()
   tab.store(:local, "scores", "[oops")

@@ -86,7 +86,7 @@ pub fn layers(pat: Pat) -> List<Panel> {
   }
 }
 
-// The panel that the ticket and the workshop call by this name, such as "F7".
+// The panel that the workshop calls by this name, such as "F7".
 pub fn panel_named(name: Str) -> Panel {
   number = name[1..].to_int() else panic("{name} has no number")
   Panel { triangle: number - 1, side: if name.starts_with("F") { :front } else { :back } }
@@ -108,15 +108,16 @@ pub fn layout_of(paper: Paper, placings: [Placing]) -> Layout {
   layout
 }
 
-// The layouts of the ticket's cases 7 and 8.
-pub const longest_par: List<Placing> = [
+// Two layouts for the fan, with every ladybug and leaf that the limits allow. The first has a par
+// of 25, and the second can't be gathered. test/largest.mjs has longer searches than theirs.
+pub const full_with_par: List<Placing> = [
   Placing { ladybug: :ruby, on: 12, leaves: "F6 F10 F11 F17 B13" },
   Placing { ladybug: :sunny, on: 16, leaves: "F4 F8 F9 F14 B7" },
   Placing { ladybug: :skye, on: 15, leaves: "F1 F15 F18 F21 B11" },
   Placing { ladybug: :plum, on: 17, leaves: "F5 F13 F16 F19 F20" },
 ]
 
-pub const widest_search: List<Placing> = [
+pub const full_without_par: List<Placing> = [
   Placing { ladybug: :ruby, on: 12, leaves: "F19 B9 B13 B16 B17" },
   Placing { ladybug: :sunny, on: 14, leaves: "F8 F9 B2 B7 B11" },
   Placing { ladybug: :skye, on: 8, leaves: "F1 F4 F18 B5 B19" },

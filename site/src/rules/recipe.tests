@@ -1,4 +1,4 @@
-import ./helpers { Placing, layout_of, longest_par, random_layout }
+import ./helpers { Placing, layout_of, full_with_par, random_layout }
 import ./layout { Paper }
 
 test name_from {
@@ -27,7 +27,7 @@ test "links that have been sent go on opening" {
 
 test "a link is refused if it's cut anywhere, or has any character lost, added or changed" {
   set_time_limit(120s)
-  link = Recipe { layout: layout_of(:fan, longest_par), name: "Zoë 🐞" }.fragment()
+  link = Recipe { layout: layout_of(:fan, full_with_par), name: "Zoë 🐞" }.fragment()
   expect Recipe.read(link) is not none
   for at in 0..link.size {
     (before, after) = (link[..at], link[at + 1..])

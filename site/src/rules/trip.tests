@@ -10,8 +10,8 @@ fn with_every_face_found(game: Game) -> Game {
   Game.resume(game.puzzle, Progress { ..game.progress(), walked })
 }
 
-// The ticket's rule, by trying every run of one move, then of two, and so on, in its order for
-// ties.
+// The first of the shortest ways, by trying every run of one move, then of two, and so on. Runs of
+// one length go in the order that settles ties: ▲, then ▼, then turning over.
 fn slow_way(game: Game, face: Face) -> List<Move> {
   var runs: List<(List<Move>, Hexagon)> = [([], game.position.hexagon)]
   loop {

@@ -1,6 +1,6 @@
 import random
 import ./helpers {
-  Placing, every_panel, layout_of, longest_par, panel_named, random_layout, widest_search,
+  Placing, every_panel, layout_of, full_with_par, panel_named, random_layout, full_without_par,
 }
 import ./ladybugs { Position, every_move }
 import ./layout { Paper }
@@ -38,8 +38,8 @@ test "a copy of each of the twelve has its par" {
   expect idle(puzzles[2].layout()) == panels_named("F2 F9")
 }
 
-test "the largest layouts get their verdicts" {
-  (long, wide) = (layout_of(:fan, longest_par), layout_of(:fan, widest_search))
+test "layouts with all twenty leaves get their verdicts" {
+  (long, wide) = (layout_of(:fan, full_with_par), layout_of(:fan, full_without_par))
   expect judge(long) == :par(25) and idle(long) == panels_named("F5")
   expect judge(wide) == :impossible and idle(wide) == panels_named("B16")
 }

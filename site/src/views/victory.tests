@@ -1,4 +1,4 @@
-import test_tabs { BrowserTab, css, wait }
+import test_tabs { BrowserTab, css, open_tab, wait }
 import ../helpers { at_par, on_map, open_screen, play_out, scroll, store_scores, text_of }
 
 with test_tabs
@@ -104,4 +104,14 @@ test "a win by a long trip shows whole on an upright screen, though the map is f
     expect_whole_win(tab, height)
     for _ in 0..6 { tab.press("z") }
   }
+}
+
+test "the last puzzle leads back to one that's unsolved" {
+  tab = open_tab("/")
+  tab.set_frame_rate(2)
+  tab.click("Puzzle 12")
+  play_out(tab, "AATVTVAVAAVVAVVAVVV")
+  expect tab.count(css("#award .earned")) == 3
+  tab.click("Next puzzle")
+  expect text_of(tab, "#title") == "First Fold"
 }

@@ -1,7 +1,7 @@
 import test_tabs { BrowserTab, css, open_tab, wait }
 import ../helpers {
   artwork_for, artwork_in, choose_paper, copy_puzzle, judgment, open_screen, outline_in,
-  panels_with, play_out, press_all, saved_under, standing, tab_to, text_of,
+  panels_with, play_out, press_all, standing, tab_to, text_of,
 }
 import ../rules/helpers as layouts { every_panel }
 import ../rules/layout { Paper }
@@ -123,36 +123,4 @@ test "a puzzle is made and won by the keyboard alone, whichever way the strip ru
   play_out(tab, "ATVVAVVVAVA", using: :keys)
   wait(2s)
   expect standing(tab) == "No Way Back | 11 | 11 | 11"
-}
-
-test "no key in the workshop reaches the game, even once Undo has disabled itself" {
-  set_time_limit(120s)
-  tab = open_tab("/")
-  tab.resize(1280, 800)
-  play_out(tab, "TT", using: :keys)
-  games = saved_under(tab, "games")
-  expect games.size == 1
-  tab.click("Make your own")
-  for target in ["F1", "Undo", "Plum", "Name"] {
-    tab.click(target)
-    wait(100ms)
-    for key in ["t", "a", "v", "z", "h", "shift+r"] {
-      tab.press(key)
-      expect saved_under(tab, "games") == games and tab.count(css(".hinted")) == 0
-    }
-  }
-
-  expect tab.value("Name") == "tavzhR"
-  press_all(tab, "escape t")
-  expect text_of(tab, "#moves") == "3"
-}
-
-// A toast can be reached while a dialog is open, though it's outside it.
-test "nor does a key reach the game from a toast that's over the workshop" {
-  set_time_limit(120s)
-  tab = open_screen(320, 568)
-  tab.visit("/#damaged")
-  tab.click("Make your own")
-  tab.press_in(css(".toast button"), "t")
-  expect tab.is_focused(css(".toast button")) and text_of(tab, "#moves") == "0"
 }

@@ -4,7 +4,7 @@ import ../helpers {
   Artwork, artwork_in, build, choose_paper, copied_link, copy_puzzle, face_in, judgment, my_puzzles,
   panels_with, play_out, put_ladybug, standing, tap_leaves, text_of,
 }
-import ../rules/helpers as layouts { Placing, longest_par, widest_search }
+import ../rules/helpers as layouts { Placing, full_with_par, full_without_par }
 
 with test_tabs
 
@@ -70,7 +70,8 @@ fn printed(tab: BrowserTab) -> (List<Artwork>, Text) {
   (cells, words)
 }
 
-fn make_first_fold(tab: BrowserTab) {
+// Makes and wins puzzle 12 without Skye's leaf on F17, under the name of puzzle 1.
+fn win_thinned_garden(tab: BrowserTab) {
   tab.set_frame_rate(2)
   copy_puzzle(tab, 12)
   expect judgment(tab) == "Par 19"
@@ -84,7 +85,7 @@ fn make_first_fold(tab: BrowserTab) {
 test "a changed copy is won and printed by itself, and leaves the twelve alone" {
   set_time_limit(120s)
   tab = open_tab("/")
-  make_first_fold(tab)
+  win_thinned_garden(tab)
   expect text_of(tab, "#award") == "★★★" and face_in(tab, "#top") == :lotus
   made = printed(tab)
   tab.click("Next puzzle")
@@ -99,7 +100,7 @@ test "a changed copy is won and printed by itself, and leaves the twelve alone" 
 test "a layout is one puzzle however it's built or named, and any other is another" {
   set_time_limit(120s)
   tab = open_tab("/")
-  make_first_fold(tab)
+  win_thinned_garden(tab)
   tab.click("Copy link")
   link = copied_link(tab)
   tab.click("Make your own")
@@ -132,10 +133,10 @@ test "a layout is one puzzle however it's built or named, and any other is anoth
   expect standing(tab) == "First Fold | 9 | 9 | 9"
 }
 
-test "the largest layouts can be built, and get their verdicts" {
+test "layouts with all twenty leaves can be built, and get their verdicts" {
   set_time_limit(120s)
   (placings, verdict, idle) =
-    each((longest_par, "Par 25", "F5"), (widest_search, "Can’t be gathered", "B16"))
+    each((full_with_par, "Par 25", "F5"), (full_without_par, "Can’t be gathered", "B16"))
   tab = open_tab("/")
   tab.set_frame_rate(1)
   tab.click("Make your own")
