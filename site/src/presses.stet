@@ -1,8 +1,11 @@
 // The second half of a double click or tap does nothing to what the first half uncovered, or
-// scrolled under it. Stet sees to that from one click to the next. But the paper goes by the
-// pointer, and a tap on it may send no click, so this does the same when one of the halves is on
-// the paper.
+// scrolled under it. Stet sees to that from one click to the next, and this file corrects it twice:
+// - The paper goes by the pointer, and a tap on it may send no click, so Stet can miss a stray
+//   press when one of the halves is there. `is_stray` catches those.
+// - Stet also drops a quick tap on a workshop panel that the player has scrolled to the last tap's
+//   place. `are_panel_taps_meant` lets those through.
 import browser
+import page
 import ./rules/plane { Point }
 
 const double_press_ms = 500.0
@@ -16,6 +19,10 @@ var last: Press? = none
 
 // Whether a stray press has just ended away from the paper, and its click has yet to come.
 var is_click_stray = false
+
+// Whether the latest click was a tap in the workshop that left the strip still. If the next lands
+// on another panel in the same place, then the player has scrolled it there.
+pub var are_panel_taps_meant = false
 
 fn is_paper(element: browser.Element?) -> Bool { element?.closest(".tabletop") is not none }
 
@@ -42,10 +49,25 @@ pub fn hear_release(event: PointerEvent) {
   if not is_ignored { @last = press }
 }
 
-task drop_stray_clicks { document.on_click(drop_if_stray, capture: true) }
+task follow_clicks { document.on_click(hear_click, capture: true) }
 
-// A click that a key makes has no count.
-fn drop_if_stray(click: browser.PointerEvent) {
-  if @is_click_stray and click.detail > 0 { click.stop_propagation() }
-  @is_click_stray = false
+fn hear_click(click: browser.PointerEvent) {
+  is_stray_now = replace(edit @is_click_stray, false)
+
+  // A click that a key makes has no count, and is no half of a double press.
+  if click.detail == 0 { return }
+  if is_stray_now { click.stop_propagation() }
+  @are_panel_taps_meant =
+    click.pointer_type == "touch" and click.target_element?.closest(".workshop") is not none
+  if @are_panel_taps_meant { see_if_strip_moves() }
+}
+
+action see_if_strip_moves() {
+  restart if running
+
+  before = page.rect("#workbench")
+
+  // This lets the tap take effect.
+  await sleep(0s)
+  if page.rect("#workbench") != before { @are_panel_taps_meant = false }
 }

@@ -171,21 +171,32 @@ test "the second half of a double tap does nothing to any control that was behin
   expect tried > 0
 }
 
-test "a double tap in the workshop puts nothing on the panel that its first half moved there" {
+test "a double tap or click in the workshop puts nothing on the panel that its first half moved there" {
   set_time_limit(120s)
   tab = open_screen(320, 568, at: link_to_one)
   tab.click("Make your own")
   put_ladybug(tab, :plum, 9)
   tap_leaves(tab, :plum, "F7")
+
+  // This leaves the strip still, which mustn't excuse a later press.
+  tab.tap("Put a leaf")
   tab.scroll_by(css(".workshop"), 0.0, 2000.0)
   wait(1s)
 
   // Taking off her idle leaf takes some lines from the foot of the workshop, so the strip moves
   // down.
   spot = middle_of(tab, "F7").minus(Point { x: 0.0, y: 10.0 })
-  press(tab, :finger, "F7", spot)
-  wait(120ms)
-  press(tab, :finger, "F6", spot)
+  if each(Hand.all) == :finger {
+    press(tab, :finger, "F7", spot)
+    wait(120ms)
+    press(tab, :finger, "F6", spot)
+  } else {
+    // Stet goes by the browser's count of clicks, and each `press` by a mouse counts as a first.
+    panel = tab.bounding_box("F7")
+    tab.point_at("F7", spot.x - panel.x, spot.y - panel.y)
+    tab.double_click("F7")
+  }
+
   expect panels_with(tab, ":has(.leaf)") == ""
 }
 

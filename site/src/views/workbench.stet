@@ -1,7 +1,6 @@
 // The workshop's strip, with a button on each panel.
-import browser
-import page
 import widgets/list_keys
+import ../presses
 import ../rules/hexagon { fold }
 import ../rules/ladybugs { Ladybug, Leaf }
 import ../rules/layout { Layout }
@@ -32,23 +31,6 @@ pub view Workbench(layout: Layout, reach: Reach, chosen: Ladybug, on.pick: Panel
       @is_upright = Window.size().0 < narrow_window
     }
   }
-
-  // Stet ignores a quick tap on a panel that has come to the last tap's place. It's let through if
-  // the last one was in the workshop and left the strip still, since the player must have scrolled.
-  action allow_quick_taps() {
-    restart if running
-
-    before = page.rect("#workbench")
-    await sleep(0s)
-    if page.rect("#workbench") == before { await sleep(1s) }
-  }
-
-  fn hear_click(click: browser.PointerEvent) {
-    is_in_workshop = click.target_element?.closest(".workshop") is not none
-    if is_in_workshop and click.pointer_type == "touch" { allow_quick_taps() }
-  }
-
-  task follow_clicks { document.on_click(hear_click, capture: true) }
 
   fn hear(event: KeyEvent) {
     (along, across) = if @is_upright {
@@ -107,7 +89,7 @@ pub view Workbench(layout: Layout, reach: Reach, chosen: Ladybug, on.pick: Panel
           points={triangle_points}
           transform={placement(outline)}
           role="button"
-          data-allow-double-press={if allow_quick_taps.running { some("") } else { none }}
+          data-allow-double-press={if presses.are_panel_taps_meant { some("") } else { none }}
           tabindex={if panel == @cursor { 0 } else { -1 }}
           aria-label={panel.name()}
           aria-description={contents(ladybugs, owner, is_idle, is_highlighted)}
