@@ -10,8 +10,8 @@ import ./rules/trip
 import ./saves
 
 pub live game = games.current()
-pub live top_face = @game.top_face(@game.position.hexagon)
-pub live bottom_face = @game.bottom_face(@game.position.hexagon)
+pub live top_face = @game.top_face()
+pub live bottom_face = @game.bottom_face()
 
 var message = news.greeting(@game)
 pub live status = news.with_offer(@message, @game)

@@ -1,7 +1,7 @@
 // One attempt at a puzzle: where things stand, the moves so far, and what's been discovered.
 import json { Json }
 import ./chart { Chart }
-import ./hexagon { Hexagon, Pinch }
+import ./hexagon { Pinch }
 import ./ladybugs { Move, Position, touches_her_leaf }
 import ./pat { pierced }
 import ./puzzles { Puzzle }
@@ -105,9 +105,9 @@ pub fn Game.is_won(self) -> Bool {
   @position.is_gathered()
 }
 
-pub fn Game.top_face(self, hexagon: Hexagon) -> Face { @strip.face_on(hexagon.pats[0].top()) }
+pub fn Game.top_face(self) -> Face { @position.hexagon.top_face(@strip) }
 
-pub fn Game.bottom_face(self, hexagon: Hexagon) -> Face { @strip.face_on(hexagon.pats[0].bottom()) }
+pub fn Game.bottom_face(self) -> Face { @position.hexagon.bottom_face(@strip) }
 
 // Where a move would lead, or none if the game is won or the layers don't allow it.
 pub fn Game.preview(self, move: Move) -> Position? {
@@ -120,7 +120,7 @@ pub fn Game.preview(self, move: Move) -> Position? {
 pub fn Game.opens(self, pinch: Pinch) -> Face? {
   claim (result is none) == (@preview(:pinch(pinch)) is none)
 
-  @top_face((try @preview(:pinch(pinch))).hexagon)
+  (try @preview(:pinch(pinch))).hexagon.top_face(@strip)
 }
 
 pub fn Game.play(edit self, move: Move) {
@@ -136,13 +136,13 @@ pub fn Game.play(edit self, move: Move) {
     every face: Face {
       @chart.has_found(face)
         == ((old @chart).has_found(face)
-          or face == @top_face(after.hexagon)
-          or face == @bottom_face(after.hexagon))
+          or face == after.hexagon.top_face(@strip)
+          or face == after.hexagon.bottom_face(@strip))
     }
   }
 
   after = @preview(move) else return
-  @chart.visit(@top_face(after.hexagon), @bottom_face(after.hexagon))
+  @chart.visit(after.hexagon.top_face(@strip), after.hexagon.bottom_face(@strip))
   @set_aside = none
   @turns.push(Turn { from: replace(edit @position, after), move })
 }

@@ -5,7 +5,7 @@ import json { Json }
 import ./design { Design, Slot }
 import ./pat { Pat, are_touching, pierced, reading }
 import ./ring { is_whole_loop, once_round, spinning_keeps_the_loop }
-import ./strip { Panel, Strip, Tip, third_tip }
+import ./strip { Face, Panel, Strip, Tip, third_tip }
 
 pub type Place = Int where 0 <= it < 6
 
@@ -35,6 +35,11 @@ pub type Hexagon {
   // Every triangle keeps its place along the strip, whatever is done to the hexagon.
   claim is_whole_loop(once_round(@pats, @is_clockwise))
   claim once_round(@pats, @is_clockwise).size == @triangle_count
+
+// The faces that show, when it's folded from this strip.
+pub fn Hexagon.top_face(self, strip: Strip) -> Face { strip.face_on(@pats[0].top()) }
+
+pub fn Hexagon.bottom_face(self, strip: Strip) -> Face { strip.face_on(@pats[0].bottom()) }
 
 // Makes the design's strip, and the hexagon that it folds into.
 pub fn fold(design: Design) -> (Strip, Hexagon) {

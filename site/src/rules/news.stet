@@ -60,7 +60,7 @@ fn travelers(before: Game, after: Game) -> List<Ladybug> {
     .map(perch => perch.ladybug)
 }
 
-fn whats_on_top(game: Game) -> Text { "{game.top_face(game.position.hexagon).title} is on top." }
+fn whats_on_top(game: Game) -> Text { "{game.top_face().title} is on top." }
 
 // Says where a game stands, when it has just been opened or restarted.
 pub fn greeting(game: Game) -> Text {
@@ -83,7 +83,7 @@ pub fn restart_undone(game: Game) -> Text {
 
 // Says what the moves since `before` did.
 pub fn report(before: Game, after: Game) -> Text {
-  top = after.top_face(after.position.hexagon)
+  top = after.top_face()
   var text = if before.chart.has_found(top) {
     whats_on_top(after)
   } else {

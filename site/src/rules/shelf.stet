@@ -5,9 +5,13 @@ import ./puzzles { Puzzle }
 import ./recipe { Name, Recipe }
 
 // The par is only kept for the list's stars. It's worked out afresh when the puzzle is opened.
-// A newer label has a higher place, and those that earlier versions saved all have 0.
-pub data Label { name: Name, par: Int, place: Int = 0 }
-pub Label is Json { is_saved = true }
+// A newer label has a higher serial number, and those that earlier versions saved all have 0.
+pub data Label { name: Name, par: Int, serial: Int = 0 }
+
+pub Label is Json {
+  is_saved = true
+  serial as "place"
+}
 
 // Labels go by their layouts' codes, so no layout can be listed twice.
 pub type Shelf { labels: Map<Text, Label> = Map() }
@@ -44,12 +48,12 @@ pub fn Shelf.listings(self) -> List<Listing> {
   listings.reversed()
 }
 
-// Labels that two tabs add at once share a place. They go by their codes, so that every tab agrees,
-// while those at 0 keep the order that they were saved in.
+// Labels that two tabs add at once share a number. They go by their codes, so that every tab
+// agrees, while those at 0 keep the order that they were saved in.
 fn Shelf.codes_by_age(self) -> List<Text> {
   @labels.keys().sorted_by(code => {
-    place = @labels[code].place
-    (place, if place == 0 { Text("") } else { copy code })
+    serial = @labels[code].serial
+    (serial, if serial == 0 { Text("") } else { copy code })
   })
 }
 
@@ -69,8 +73,8 @@ pub fn Shelf.add(edit self, puzzle: Puzzle) {
   recipe = puzzle.recipe else panic("only a homemade puzzle can be listed")
   code = recipe.layout.code()
   if @labels.has(code) { return }
-  place = (@labels.values().map(label => label.place).max() else 0) + 1
-  @labels[code] = Label { name: recipe.name, par: puzzle.par, place }
+  serial = (@labels.values().map(label => label.serial).max() else 0) + 1
+  @labels[code] = Label { name: recipe.name, par: puzzle.par, serial }
 }
 
 pub fn Shelf.remove(edit self, layout: Layout) {

@@ -61,7 +61,7 @@ pub fn ways(game: Game) -> Map<Face, List<Move>> {
       every later in routes[tried..] { way.size <= later.moves.size }
     }
 
-    face = game.top_face(route.end.hexagon)
+    face = route.end.hexagon.top_face(game.strip)
     if can_choose(game, face) and not found.has(face) { found[face] = route.moves }
   }
 
@@ -71,7 +71,7 @@ pub fn ways(game: Game) -> Map<Face, List<Move>> {
 fn can_choose(game: Game, face: Face) -> Bool {
   claim result == may_be_chosen(game, face)
 
-  not game.is_won() and game.chart.has_found(face) and face != game.top_face(game.position.hexagon)
+  not game.is_won() and game.chart.has_found(face) and face != game.top_face()
 }
 
 // Makes the trip to a face, if it can be chosen. A win on the way ends the game, and so the trip.
@@ -80,7 +80,7 @@ pub fn travel(edit game: Game, face: Face) {
   claim match ways(before).get(face) {
     some(way) => has_played(before, game, way, game.turns.size - before.turns.size)
       and game.turns.size > before.turns.size
-      and (game.is_won() or game.top_face(game.position.hexagon) == face)
+      and (game.is_won() or game.top_face() == face)
     none => identical(game, before)
   }
 

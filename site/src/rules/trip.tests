@@ -62,7 +62,7 @@ test "however any paper lies, the way to each face is the first of the shortest"
   for reached in every_game(puzzle) {
     if reached.is_won() or not tried.add(reached.position.hexagon) { continue }
     game = with_every_face_found(reached)
-    others = game.chart.faces().filter(face => face != game.top_face(game.position.hexagon))
+    others = game.chart.faces().filter(face => face != game.top_face())
     expect ways(game) == Map.of(others, face => (face, slow_way(game, face)))
   }
 

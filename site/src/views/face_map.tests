@@ -79,9 +79,8 @@ test "on a map of seven faces, each link joins its two faces, and the marks show
     }
   }
 
-  hexagon = game.position.hexagon
-  expect tab.attribute(css("#map .top"), "data-station") == game.top_face(hexagon).name
-  expect tab.attribute(css("#map .bottom"), "data-station") == game.bottom_face(hexagon).name
+  expect tab.attribute(css("#map .top"), "data-station") == game.top_face().name
+  expect tab.attribute(css("#map .bottom"), "data-station") == game.bottom_face().name
 }
 
 // Around each ladybug that's on a leaf, enough of the leaf shows to tell whose it is.
@@ -139,7 +138,7 @@ test "each button lies over its own face, and its cost shows whole under the poi
         and name.y + name.height / 2.0 < button.y + button.height - 4.0
       expect button.width >= 44.0
       expect tab.bounding_boxes(css(".destination")).count(other => other.overlaps(button)) == 1
-      if face == game.top_face(game.position.hexagon) {
+      if face == game.top_face() {
         expect text_of(tab, ".cost") == ""
       } else {
         expect text_of(tab, ".cost") == tab.name_of(on_map(face))

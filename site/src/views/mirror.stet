@@ -6,7 +6,7 @@ import ../rules/hexagon { Pinch }
 import ../rules/news { Ride, names, rides }
 import ../rules/pose { corner_point }
 import ./art { PinchMark }
-import ./paper { Paper }
+import ./hexagon_art { HexagonArt }
 
 pub view Mirror() {
   live pinches = Pinch.all.filter(pinch => not rides(play.game, pinch).is_empty())
@@ -20,7 +20,7 @@ pub view Mirror() {
         role="img"
         aria-label="The underside, in a mirror"
       >
-        <Paper viewpoint={:mirror}/>
+        <HexagonArt viewpoint={:mirror}/>
         if motion.current is none {
           for handle in handles(play.game) {
             <PinchMark

@@ -6,7 +6,7 @@ import ../presses
 import ../rules/grip { handle_radius, handles }
 import ../rules/plane { Point }
 import ../rules/pose { corner_point }
-import ./paper { Paper }
+import ./hexagon_art { HexagonArt }
 import ./victory { PetalBurst }
 
 // The width of the drawing, in radii.
@@ -43,7 +43,7 @@ pub view Tabletop() {
       role="img"
       aria-label="{play.top_face.title} is on top"
     >
-      <Paper viewpoint={:above}/>
+      <HexagonArt viewpoint={:above}/>
     </svg>
     // The handles are HTML so that they can stop a touch from scrolling, while the rest doesn't.
     // A tap on one sends no click afterward, which would take the focus from Next puzzle on a win.

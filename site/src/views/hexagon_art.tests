@@ -32,12 +32,12 @@ fn expect_both_sides(tab: BrowserTab, game: Game) {
 // The faces are named in the headings, the buttons and the map. Each pat shows its thickness too.
 fn expect_labels(tab: BrowserTab, game: Game) {
   hexagon = game.position.hexagon
-  bottom = game.bottom_face(hexagon)
+  bottom = game.bottom_face()
   expect text_of(tab, ".mirror h2") == "Underneath: {bottom.title}"
-  expect tab.name_of(css("#top")) == "{game.top_face(hexagon).title} is on top"
+  expect tab.name_of(css("#top")) == "{game.top_face().title} is on top"
   expect tab.count(css("#top .layer")) == game.strip.triangles.size - 6
   for pinch in Pinch.all {
-    face = game.top_face(hexagon.flexed(pinch) else continue)
+    face = (hexagon.flexed(pinch) else continue).top_face(game.strip)
     name = if game.chart.has_found(face) { face.title } else { "a new face" }
     expect text_of(tab, "#opens-{pinch.name}") == "Opens {name}"
     expect tab.count(css("[data-station={face.name}] .pinch-{pinch.name}")) == 1

@@ -17,7 +17,7 @@ live newcomers = match motion.current {
   none => []
 }
 
-pub view Paper(viewpoint: Viewpoint) {
+pub view HexagonArt(viewpoint: Viewpoint) {
   live facets = match motion.current {
     some(moving) => in_motion(@position.hexagon, moving.move, moving.progress, viewpoint)
     none => at_rest(@position.hexagon, viewpoint)
