@@ -19,4 +19,6 @@
 .spots { stroke: #1d1719; stroke-width: var(--spot); stroke-linecap: round }
 .gleam { fill: none; stroke: #fffa; stroke-width: 1.3; stroke-linecap: round }
 
+.emblem { height: auto; padding: 0.15rem 0.25rem; border-radius: 0.45rem; background: #f3ecd6 }
+
 .pinch-mark { fill: var(--pinch); stroke: #14261c; stroke-width: 0.5; stroke-linejoin: round; paint-order: stroke }

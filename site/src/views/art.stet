@@ -134,6 +134,14 @@ pub view LadybugArt(ladybug: Ladybug) {
   </g>
 }
 
+// A ladybug beside her leaf. Whatever shows it gives it its size.
+pub view Emblem(ladybug: Ladybug) {
+  <svg class="emblem" viewBox="-22 -30 102 60" aria-hidden="true">
+    <g transform="scale(1.25)"><LadybugArt ladybug={ladybug}/></g>
+    <g transform="translate(52 0)"><LeafArt ladybug={ladybug}/></g>
+  </svg>
+}
+
 // The triangle that stands for a pinch.
 pub view PinchMark(pinch: Pinch, at: Point, size: F64) {
   <polygon

@@ -5,7 +5,7 @@
 
 .roster { display: grid; gap: 0.35rem; margin: 0; padding: 0; list-style: none }
 .roster li { display: flex; gap: 0.55rem; align-items: center; margin: 0; padding: 0.35rem 0.6rem 0.35rem 0.35rem; border-radius: 0.7rem; background: #ffffff0d }
-.roster svg { flex: none; width: 3.9rem; padding: 0.15rem 0.25rem; border-radius: 0.45rem; background: #f3ecd6 }
+.roster :global(.emblem) { flex: none; width: 3.9rem }
 .roster div { display: grid; flex: 1; line-height: 1.2 }
 .roster small, .where { color: var(--muted-foreground); font-size: 0.78rem }
 .home .where { color: var(--gold); font-weight: 600 }

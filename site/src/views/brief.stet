@@ -4,7 +4,7 @@ import ../games
 import ../play
 import ../rules/ladybugs { Perch }
 import ../scores
-import ./art { LadybugArt, LeafArt }
+import ./art { Emblem }
 import ./copy_link { CopyLink }
 
 pub view Brief() {
@@ -65,10 +65,7 @@ view Whereabouts(perch: Perch) {
   live is_underneath = play.game.position.is_underneath(perch)
 
   <li class.home={@is_on_top}>
-    <svg viewBox="-22 -30 102 60" aria-hidden="true">
-      <g transform="scale(1.25)"><LadybugArt ladybug={perch.ladybug}/></g>
-      <g transform="translate(52 0)"><LeafArt ladybug={perch.ladybug}/></g>
-    </svg>
+    <Emblem ladybug={perch.ladybug}/>
     <div><b>{perch.ladybug.title}</b><small>"likes {perch.ladybug.leaf}"</small></div>
     <span class="where">
       if @is_on_top { "On top" } else if @is_underneath { "Underneath" } else { "Inside" }

@@ -5,11 +5,10 @@ import widgets/toasts
 import ../games
 import ../homemade
 import ../play
-import ../rules/game { stars }
 import ../rules/puzzles { key_for }
 import ../rules/recipe { Recipe }
 import ../rules/shelf { Listing }
-import ../saves
+import ../scores
 import ./copy_link { CopyLink }
 import ./picker { Stars }
 
@@ -42,7 +41,7 @@ action ask_to_remove(recipe: Recipe) {
 
 view Row(listing: Listing) {
   live key = key_for(listing.recipe.layout)
-  live earned = saves.best_score(@key).map(moves => stars(moves, listing.par)) else 0
+  live earned = scores.stars_earned(@key, listing.par)
 
   fn open() {
     if games.open_homemade(listing.recipe) {

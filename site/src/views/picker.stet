@@ -1,13 +1,12 @@
 // The row of puzzles, each with the stars that it has earned.
 import ../games
-import ../rules/game { stars }
 import ../rules/puzzles { puzzles }
 import ../scores
 
 pub view Picker() {
   <nav class="picker" aria-label="Puzzles">
     for index, puzzle in puzzles key index {
-      earned = scores.best(puzzle).map(moves => stars(moves, puzzle.par)) else 0
+      earned = scores.stars_earned(puzzle.key(), puzzle.par)
       <button
         class="plain"
         class.solved={earned > 0}

@@ -15,7 +15,7 @@ h2 { font-size: 1.5rem }
 .cast { display: grid; flex: 1 1 32rem; grid-template-columns: repeat(4, minmax(0, 1fr)); gap: 0.3rem }
 .cast button { display: grid; grid-template-columns: auto 1fr; gap: 0 0.45rem; height: auto; padding: 0.3rem; border: 2px solid transparent; background: #ffffff0d; line-height: 1.2; text-align: start }
 .cast [aria-pressed="true"] { border-color: var(--gold); background: var(--secondary) }
-.cast svg { grid-row: span 2; width: 3.2rem; height: auto; padding: 0.15rem 0.2rem; border-radius: 0.45rem; background: #f3ecd6 }
+.cast :global(.emblem) { grid-row: span 2; width: 3.2rem; padding-inline: 0.2rem }
 .cast small { color: var(--muted-foreground); font-size: 0.75rem; font-weight: normal }
 
 .findings { min-height: 2.6rem }
@@ -41,7 +41,7 @@ h2 { font-size: 1.5rem }
   .copy { flex: 1 1 0; padding-inline: 0.3rem; font-size: 0.85rem }
   .implements button { padding-inline: 0.55rem }
   .cast button { grid-template-columns: 1fr; justify-items: center; padding: 0.25rem 0 }
-  .cast svg { grid-row: auto; width: 2.7rem }
+  .cast :global(.emblem) { grid-row: auto; width: 2.7rem }
   .cast small { display: none }
   .workshop > footer { padding-block: 0.4rem }
   footer button :global(svg) { display: none }

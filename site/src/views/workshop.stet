@@ -10,7 +10,7 @@ import ../rules/puzzles { puzzles }
 import ../rules/recipe { Recipe, default_name, max_name_length, name_from }
 import ../rules/strip { Panel }
 import ../rules/verdict { Reach, Verdict, judge }
-import ./art { LadybugArt, LeafArt }
+import ./art { Emblem }
 import ./workbench { Workbench }
 
 // What a tap on a panel puts there.
@@ -166,10 +166,7 @@ view Choice(ladybug: Ladybug, is_chosen: Bool, on.choose) {
     aria-pressed={is_chosen}
     on.click={on.choose()}
   >
-    <svg viewBox="-22 -30 102 60" aria-hidden="true">
-      <g transform="scale(1.25)"><LadybugArt ladybug={ladybug}/></g>
-      <g transform="translate(52 0)"><LeafArt ladybug={ladybug}/></g>
-    </svg>
+    <Emblem ladybug={ladybug}/>
     <b>{ladybug.title}</b>
     <small id="has-{ladybug.name}">
       match draft.layout.seat_of(ladybug) {
