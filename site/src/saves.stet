@@ -78,19 +78,21 @@ pub table is_readable(book: Book, text: Str) -> Bool {
   :homemade | _ => json.try_decode<Label?>(text) is not none
 }
 
-live game_ledger = ledger(:games, on.outside_change: games.follow_saves())
-live score_ledger = ledger(:scores)
-live label_ledger = ledger(:homemade, on.outside_change: games.follow_list())
-
-// When there's no room to save this, there's none for the entries either, and `warn` says so.
-live last_played = storage.slot<Text?>("latest", none, shows_notice: false)
-
+// The older slot for games, which has `latest` too.
 data Saves { games: Map<Text, Progress> = Map(), latest: Text? = none }
 Saves is Json
 
+live game_ledger = ledger(:games, on.outside_change: games.follow_saves())
 live older_games = storage.slot("games", Saves {}, on.outside_change: games.follow_saves())
-live older_scores = storage.slot("scores", no_scores())
+
+live label_ledger = ledger(:homemade, on.outside_change: games.follow_list())
 live older_shelf = storage.slot("homemade", Shelf(), on.outside_change: games.follow_list())
+
+live score_ledger = ledger(:scores)
+live older_scores = storage.slot("scores", no_scores())
+
+// When there's no room to save this, there's none for the entries either, and `warn` says so.
+live last_played = storage.slot<Text?>("latest", none, shows_notice: false)
 
 task warn {
   run while @game_ledger.is_behind or @score_ledger.is_behind or @label_ledger.is_behind
