@@ -1,10 +1,30 @@
 import test_tabs { BrowserTab, css, open_blank_tab, open_tab, wait }
 import ./helpers {
-  Hand, face_in, ladybugs_in, leaves_in, link_to, open_screen, play_out, store_scores, text_of,
-  thinned_garden,
+  Hand, copied_link, face_in, judgment, ladybugs_in, leaves_in, link_to, open_screen, play_out,
+  standing, store_scores, text_of, thinned_garden,
 }
 
 with test_tabs
+
+test "the README's steps win the first puzzle, print it, and make and share another" {
+  tab = open_tab("/")
+  expect text_of(tab, "#title") == "First Fold" and face_in(tab, "#top") == :daisy
+  play_out(tab, "A", using: :keys)
+  expect text_of(tab, "#status")
+    == "You found Rose! Sunny stepped across. They’re all underneath, so turn it over."
+  play_out(tab, "T")
+  expect text_of(tab, "#award, #verdict b") == "★★★ | Gathered in 2 moves!"
+  tab.click("Fold your own")
+  expect tab.is_enabled("Print")
+  for label in ["Close", "Make your own", "Plum", "F9"] { tab.click(label) }
+  expect judgment(tab) == "Par 1"
+  tab.type("Name", "Mine")
+  tab.click("Play it")
+  play_out(tab, "T", using: :keys)
+  expect standing(tab) == "Mine | 1 | 1 | 1"
+  tab.click("Copy link")
+  expect standing(open_tab(copied_link(tab), browser: "friend")) == "Mine | 0 | 1 | –"
+}
 
 // In the first puzzle the pats hold triangles 0, 1 and 2, 3, 4 and 5, 6, and 7 and 8. Ruby is on 3,
 // Sunny on 8 and Skye on 7.

@@ -67,6 +67,17 @@ test "the draft outlasts a reload, and another tab's change ends this one's Undo
   expect panels_with(one, ":has(.kind-plum)") == "F12 B12"
 }
 
+// The prover can't see which key a slot saves under.
+test "changing the draft saves nothing but the draft" {
+  tab = open_tab("/")
+  copy_puzzle(tab, 1)
+  put_ladybug(tab, :plum, 9)
+  tap_leaves(tab, :plum, "F2")
+  tab.type("Name", "x".repeat(41))
+  tab.click("Undo")
+  expect tab.stored_keys(:local) == ["draft"]
+}
+
 test "a draft that can't be read opens blank, and can be changed even with no room to save it" {
   tab = open_blank_tab()
   tab.store(:local, "draft", each("[oops", `{"code":"oops"}`))
